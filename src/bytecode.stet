@@ -1,0 +1,82 @@
+// A program is one flat list of instructions, and one of their operands.
+//
+// A `func` or a `block` instruction is a header. Its `param` instructions follow it, then its body,
+// and then a terminator. A `func` is also its function's entry block, and the function lasts until
+// the next one. A value, a block and a function are each known by their instruction's position, so
+// programs that differ only in their names are equal.
+//
+// Nothing here makes a program well formed. That's for the verifier to say.
+
+pub type Position = u32
+
+pub type Type = void | int | bool
+
+pub type Role = header | parameter | arithmetic | effect | terminator
+
+// An opcode in a binary file is a position in this table, so add new rows at the end.
+pub table Op | mnemonic: Str | role: Role {
+  func       | "func"        | :header
+  block      | "block"       | :header
+  param      | "param"       | :parameter
+  move       | "copy"        | :arithmetic
+  add        | "add"         | :arithmetic
+  subtract   | "sub"         | :arithmetic
+  multiply   | "mul"         | :arithmetic
+  divide     | "div"         | :arithmetic
+  bit_and    | "and"         | :arithmetic
+  bit_xor    | "xor"         | :arithmetic
+  shift_left | "shl"         | :arithmetic
+  equal      | "eq"          | :arithmetic
+  less       | "lt"          | :arithmetic
+  invert     | "not"         | :arithmetic
+  select     | "select"      | :arithmetic
+  call       | "call"        | :effect
+  print      | "print"       | :effect
+  jump       | "jump"        | :terminator
+  branch     | "branch"      | :terminator
+  ret        | "ret"         | :terminator
+}
+
+// A target is a header to call or jump to. The operands after it, up to the next target, are its
+// arguments.
+pub type Operand = value(Position) | target(Position) | int(i32) | bool(Bool)
+
+// `yields` is the type of the instruction's value, or for a `func`, the type that it returns. Its
+// operands are those of the program from `start` up to `end`.
+pub data Instruction { op: Op, yields: Type, start: u32, end: u32 }
+
+pub type Program {
+  pub readonly code: List<Instruction> = [],
+  pub readonly operands: List<Operand> = [],
+}
+
+pub fn Program.new() -> Program { Program {} }
+
+// Appends an instruction, and returns its position.
+pub fn Program.add(edit self, op: Op, yields: Type, operands: [Operand] = []) -> Position {
+  at = u32(@code.size)
+  start = u32(@operands.size)
+  @operands.extend(operands)
+  @code.push(Instruction { op, yields, start, end: u32(@operands.size) })
+  at
+}
+
+// Gives the last instruction one more operand.
+pub fn Program.add_operand(edit self, operand: Operand) {
+  @operands.push(operand)
+  @code[@code.size - 1].end = u32(@operands.size)
+}
+
+pub fn Program.set_type(edit self, at: Int, yields: Type) { @code[at].yields = yields }
+
+pub fn Program.set_operand(edit self, index: Int, operand: Operand) { @operands[index] = operand }
+
+pub fn Program.operands_of(self, at: Int) -> [Operand] { @operands[@code[at].start..@code[at].end] }
+
+pub fn Program.parameter_count(self, header: Int) -> Int {
+  var end = header + 1
+  while end < @code.size and @code[end].op is :param { end += 1 }
+  end - header - 1
+}
+
+pub fn Instruction.has_value(self) -> Bool { @op is not :func and @yields is not :void }

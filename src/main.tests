@@ -1,5 +1,5 @@
 // These tests run the real main on a simulated machine.
-import server/scenarios { CommandResult, run_command }
+import server/scenarios { CommandResult, read_file, run_command }
 import ./samples
 
 fn with_tool(scene: fn()) {
@@ -22,5 +22,22 @@ test "input that can't be read is refused" with scenarios {
     expect run_command("convert x") == refusal("\"x\": no such file or folder")
     expect run_command("convert -", input: "\nhalt")
       == refusal("-: line 2: expected an instruction")
+  })
+}
+
+test "convert goes to binary and back" with scenarios {
+  with_tool(() => {
+    expect run_command("convert tour --binary -o packed") == CommandResult {}
+    expect run_command("convert packed") == CommandResult { stdout: samples.tour }
+    expect run_command("convert -", input: [0, 'w', 'b', 2])
+      == refusal("-: byte 0: this isn't version 1 of the binary format")
+  })
+}
+
+test "convert doesn't overwrite its input" with scenarios {
+  with_tool(() => {
+    expect run_command("convert tour --binary -o ./tour")
+      == refusal("the output would overwrite the input")
+    expect read_file("tour") == samples.tour
   })
 }

@@ -80,3 +80,20 @@ pub fn Program.parameter_count(self, header: Int) -> Int {
 }
 
 pub fn Instruction.has_value(self) -> Bool { @op is not :func and @yields is not :void }
+
+pub fn Program.type_of(self, operand: Operand) -> Type {
+  match operand {
+    :value(source) => @code[source].yields
+    :target(_) => :void
+    :int(_) => :int
+    :bool(_) => :bool
+  }
+}
+
+// Splits a branch's operands into the edge for true and the edge for false. Each is a target and
+// its arguments, and so could be a jump's operands.
+pub fn edges_of_branch(operands: [Operand]) -> ([Operand], [Operand])? {
+  second = try operands.find_last_where(operand => operand is :target(_))
+  if second < 2 { return none }
+  (operands[1..second], operands[second..])
+}

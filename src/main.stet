@@ -5,6 +5,7 @@ import system
 import ./assembly
 import ./binary
 import ./bytecode { Program }
+import ./verifier { Verified }
 
 // Shrinks a bytecode program that makes an optimization pass fail.
 data Whittle { command: Command }
@@ -25,20 +26,32 @@ data Trouble { message: Text }
 
 const trouble_code: u8 = 2
 
-fn load(file: cli.FileOrDash) -> Program {
+fn load(file: cli.FileOrDash) -> Verified {
   // Positions have 32 bits, and every instruction and operand takes at least a byte.
   contents = io.reader_or_stdin(file.path()).read_all(max_bytes: u32.max_value())
-  if binary.is_binary(contents) {
-    return binary.decode(contents) catch e {
-      fail Trouble { message: "{file.text()}: byte {e.offset}: {e.damage.message}" }
-    }
+  name = file.text()
+  if binary.is_binary(contents) { load_binary(name, contents) } else { load_text(name, contents) }
+}
+
+fn load_binary(name: Str, contents: [u8]) -> Verified {
+  program = binary.decode(contents) catch e {
+    fail Trouble { message: "{name}: byte {e.offset}: {e.damage.message}" }
   }
 
+  verifier.verify(program) catch e {
+    fail Trouble { message: "{name}: instruction {e.at}: {verifier.describe(e.op, e.problem)}" }
+  }
+}
+
+fn load_text(name: Str, contents: [u8]) -> Verified {
   listing = assembly.parse(contents) catch e {
-    fail Trouble { message: "{file.text()}: line {e.line}: {e.message}" }
+    fail Trouble { message: "{name}: line {e.line}: {e.message}" }
   }
 
-  listing.program
+  verifier.verify(take listing.program) catch e {
+    line = listing.lines[e.at]
+    fail Trouble { message: "{name}: line {line}: {verifier.describe(e.op, e.problem)}" }
+  }
 }
 
 fn save(program: Program, out: cli.File?, is_binary: Bool) {
@@ -54,7 +67,7 @@ fn refuse_overwriting(file: cli.FileOrDash, out: cli.File?) {
 
 fn convert(file: cli.FileOrDash, options: Convert) -> u8 {
   refuse_overwriting(file, options.out)
-  save(load(file), options.out, options.binary)
+  save(load(file).program, options.out, options.binary)
   0
 }
 

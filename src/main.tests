@@ -41,3 +41,12 @@ test "convert doesn't overwrite its input" with scenarios {
     expect read_file("tour") == samples.tour
   })
 }
+
+test "a program that isn't well formed is refused" with scenarios {
+  with_tool(() => {
+    expect run_command("convert -", input: "func @f(%a: bool) -> int\n\nret %a")
+      == refusal("-: line 3: 'ret' has an operand of the wrong type")
+    expect run_command("convert -", input: [0, 'w', 'b', 1, 2, 0x40, 0, 0x13, 1, 0x10])
+      == refusal("-: instruction 1: 'ret' uses a value that doesn't exist")
+  })
+}

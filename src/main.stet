@@ -5,6 +5,7 @@ import system
 import ./assembly
 import ./binary
 import ./bytecode { Program }
+import ./generator
 import ./verifier { Verified }
 
 // Shrinks a bytecode program that makes an optimization pass fail.
@@ -12,14 +13,24 @@ data Whittle { command: Command }
 
 type Command =
   | convert(file: cli.FileOrDash, Convert)  // write a program as text or as binary
+  | generate(Generate)                      // write a random program
 
 data Convert {
   out: cli.File?,  // write to this file, and not to standard output
   binary: Bool,    // write binary, and not text
 }
 
+data Generate {
+  seed: u64 = 1,                      // choose the program
+  functions: generator.Count = 1000,  // write N functions
+  blocks: generator.Count = 8,        // give each function up to N blocks
+  out: cli.File?,                     // write to this file, and not to standard output
+  binary: Bool,                       // write binary, and not text
+} where functions * blocks <= generator.max_blocks, "that's more blocks than the format can hold"
+
 Whittle is cli.Cli { command as "COMMAND" }
 Convert is cli.Cli { out as "-o --out FILE" }
+Generate is cli.Cli { out as "-o --out FILE" }
 
 // Why a command couldn't do its work, in words for the user.
 data Trouble { message: Text }
@@ -71,9 +82,16 @@ fn convert(file: cli.FileOrDash, options: Convert) -> u8 {
   0
 }
 
+fn generate(options: Generate) -> u8 {
+  generated = generator.generate(options.seed, options.functions, options.blocks)
+  save(generated.program, options.out, options.binary)
+  0
+}
+
 fn run(command: Command) -> u8 {
   match command {
     :convert(file, options) => convert(file, options)
+    :generate(options) => generate(options)
   }
 }
 

@@ -50,3 +50,13 @@ test "a program that isn't well formed is refused" with scenarios {
       == refusal("-: instruction 1: 'ret' uses a value that doesn't exist")
   })
 }
+
+test "generate writes a program that can be read" with scenarios {
+  with_tool(() => {
+    expect run_command("generate --functions 3 --binary -o made") == CommandResult {}
+    text = run_command("generate --functions 3").stdout
+    expect text.count("func ") == 3
+    expect run_command("convert made") == CommandResult { stdout: text }
+    expect run_command("generate --functions 10000 --blocks 10000").exit_code == 2
+  })
+}

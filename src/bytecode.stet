@@ -97,3 +97,30 @@ pub fn edges_of_branch(operands: [Operand]) -> ([Operand], [Operand])? {
   if second < 2 { return none }
   (operands[1..second], operands[second..])
 }
+
+// Returns the edge that a well-formed branch takes for this condition.
+pub fn Program.edge(self, branch: Int, condition: Bool) -> [Operand] {
+  (if_true, if_false) = edges_of_branch(@operands_of(branch)) else panic("a branch has two edges")
+  if condition { if_true } else { if_false }
+}
+
+// Returns where an edge, or a call with these operands, leads.
+pub fn target_of(transfer: [Operand]) -> Int {
+  [:target(header), ..] = transfer else panic("a call or an edge starts with its target")
+  header
+}
+
+// Moves every operand that refers to an instruction to the position that's listed for it.
+pub fn Program.renumber(edit self, positions: [Position]) {
+  for edit operand in @operands {
+    match operand {
+      :value(source) => operand = :value(positions[source])
+      :target(header) => operand = :target(positions[header])
+      :int(_) | :bool(_) => {}
+    }
+  }
+}
+
+pub fn zero(wanted: Type) -> Operand {
+  if wanted is :bool { :bool(false) } else { :int(0) }
+}

@@ -1,4 +1,12 @@
 // Programs that several modules' tests share.
+import ./assembly
+import ./bytecode { Program }
+import ./verifier { Verified }
+
+// Reads a program whose lines may be separated by slashes.
+pub fn program(text: Str) -> Program { assembly.parse(text.replace(" / ", "\n")).program }
+
+pub fn verified(text: Str) -> Verified { verifier.verify(program(text)) }
 
 // This has every instruction and every kind of operand, and is spelled as it would be printed.
 pub const tour = """

@@ -1,0 +1,164 @@
+// Notes any number of changes to a program, and then makes them all in one sweep, with the repairs
+// that they call for. Both the cuts and the passes edit programs this way.
+import ./bytecode { Op, Operand, Program }
+import ./verifier { Verified }
+
+type Change =
+  | keep
+  | remove
+  | replace(Operand)
+  | take_edge(Bool)  // on a branch
+  | return_early     // on a terminator
+  | merge            // on the header of a block
+  | bypass           // on the header of a block
+
+// A use of something that was removed and not replaced points here, which the verifier refuses.
+const missing = u32.max_value()
+
+pub type Patch { source: read Verified, changes: List<Change> }
+
+pub fn Patch.new(source: Verified) -> Patch {
+  Patch { source, changes: List.filled(source.program.code.size, Change.keep) }
+}
+
+// Removes an instruction, a whole function, or a parameter and every argument that's passed for it.
+pub fn Patch.remove(edit self, at: Int) { @changes[at] = :remove }
+
+// Removes an instruction or a parameter, and has its users use the substitute.
+pub fn Patch.replace(edit self, at: Int, substitute: Operand) {
+  @changes[at] = :replace(substitute)
+}
+
+// Turns a branch into the jump that it makes for this condition.
+pub fn Patch.take_edge(edit self, branch: Int, condition: Bool) {
+  @changes[branch] = :take_edge(condition)
+}
+
+// Turns a terminator into a return of 0 or false.
+pub fn Patch.return_early(edit self, terminator: Int) { @changes[terminator] = :return_early }
+
+// Puts the block that a jump leads to in that jump's place. Nothing else may lead to the block.
+pub fn Patch.merge(edit self, jump: Int) {
+  operands = @source.program.operands_of(jump)
+  header = bytecode.target_of(operands)
+  @changes[header] = :merge
+  for index in 1..operands.size { @changes[header + index] = :replace(operands[index]) }
+}
+
+// Sends the edges into a block, which holds only a jump, straight to where that leads. The block
+// there mustn't be bypassed too.
+pub fn Patch.bypass(edit self, header: Int) { @changes[header] = :bypass }
+
+// Returns what an operand has become. A substitute may have been replaced in its turn, so this
+// follows the chain, and shortens it for the next use.
+pub fn Patch.resolve(edit self, operand: Operand) -> Operand {
+  var last = operand
+  while last is :value(at) and @changes[at] is :replace(next) { last = next }
+  var link = operand
+  while link is :value(at) and @changes[at] is :replace(next) {
+    link = next
+    @changes[at] = :replace(last)
+  }
+
+  last
+}
+
+// Returns the changed program, without the blocks that can no longer be reached.
+pub fn Patch.apply(edit self) -> Program {
+  is_reached = @reached_blocks()
+  var out = Program.new(), positions = List.filled(@changes.size, missing)
+  for id, block in @source.blocks {
+    if is_reached[id] and @changes[block.header] is not :merge {
+      @write_block(block.header, edit out, edit positions)
+    }
+  }
+
+  out.renumber(positions)
+  out
+}
+
+// Returns the opcode and the operands that a terminator is left with.
+fn changed_exit(program: Program, at: Int, change: Change) -> (Op, [Operand]) {
+  match change {
+    :take_edge(condition) => (:jump, program.edge(at, condition))
+    :return_early => (:ret, [])
+    else => (program.code[at].op, program.operands_of(at))
+  }
+}
+
+fn Patch.reached_blocks(self) -> List<Bool> {
+  program = @source.program
+  var is_reached = List.filled(@source.blocks.size, false), pending = List<u32>()
+  for id, block in @source.blocks {
+    if block.header != block.function or @changes[block.header] is :remove { continue }
+    pending.push(u32(id))
+    while pending.pop() is some(next) {
+      if replace(edit is_reached[next], true) { continue }
+      terminator = @source.blocks[next].terminator
+      for operand in changed_exit(program, terminator, @changes[terminator]).1 {
+        :target(header) = operand else continue
+        is_bypassed = @changes[header] is :bypass
+        goal = if is_bypassed {
+          bytecode.target_of(program.operands_of(header + 1))
+        } else {
+          header
+        }
+
+        pending.push(@source.block_id(goal))
+      }
+    }
+  }
+
+  is_reached
+}
+
+// Writes a block and any that are merged into it. Their operands still have the old positions.
+fn Patch.write_block(edit self, header: Int, edit out: Program, edit positions: [u32]) {
+  program = @source.program
+  var at = header
+  loop {
+    instruction = program.code[at]
+    if instruction.op.role is :terminator {
+      at = @merged_by(at) else break
+    } else if @changes[at] is :keep {
+      positions[at] = out.add(instruction.op, instruction.yields)
+      @write_operands(program.operands_of(at), edit out)
+    }
+
+    at += 1
+  }
+
+  (op, operands) = changed_exit(program, at, @changes[at])
+  _ = out.add(op, :void)
+  @write_operands(operands, edit out)
+  if @changes[at] is :return_early {
+    out.add_operand(bytecode.zero(program.code[@source.block_at(at).function].yields))
+  }
+}
+
+// If this instruction is a jump to a merged block, returns that block's header.
+fn Patch.merged_by(self, at: Int) -> Int? {
+  if @source.program.code[at].op is not :jump { return none }
+  header = bytecode.target_of(@source.program.operands_of(at))
+  if @changes[header] is :merge { header } else { none }
+}
+
+fn Patch.write_operands(edit self, operands: [Operand], edit out: Program) {
+  var parameter: Int? = none  // This is the one that the next operand is an argument for.
+  for operand in operands {
+    match operand {
+      :target(header) if @changes[header] is :bypass => {
+        @write_operands(@source.program.operands_of(header + 1), edit out)
+      }
+      :target(header) => {
+        out.add_operand(operand)
+        parameter = header + 1
+      }
+      else => {
+        is_wanted = if parameter is some(at) { @changes[at] is :keep } else { true }
+        if is_wanted { out.add_operand(@resolve(operand)) }
+        parameter = parameter.map(at => at + 1)
+      }
+    }
+  }
+}

@@ -6,14 +6,21 @@ import ./assembly
 import ./binary
 import ./bytecode { Program }
 import ./generator
+import ./passes { Pass }
 import ./verifier { Verified }
 
 // Shrinks a bytecode program that makes an optimization pass fail.
 data Whittle { command: Command }
 
 type Command =
+  | run(file: cli.FileOrDash, Run)          // say whether a pass fails on a program
+  | passes                                  // list the passes
   | convert(file: cli.FileOrDash, Convert)  // write a program as text or as binary
   | generate(Generate)                      // write a random program
+
+data Run {
+  pass: Pass,  // the pass to run
+}
 
 data Convert {
   out: cli.File?,  // write to this file, and not to standard output
@@ -29,12 +36,14 @@ data Generate {
 } where functions * blocks <= generator.max_blocks, "that's more blocks than the format can hold"
 
 Whittle is cli.Cli { command as "COMMAND" }
+Run is cli.Cli { pass as "-p --pass" }
 Convert is cli.Cli { out as "-o --out FILE" }
 Generate is cli.Cli { out as "-o --out FILE" }
 
 // Why a command couldn't do its work, in words for the user.
 data Trouble { message: Text }
 
+const failed_code: u8 = 1
 const trouble_code: u8 = 2
 
 fn load(file: cli.FileOrDash) -> Verified {
@@ -76,6 +85,17 @@ fn refuse_overwriting(file: cli.FileOrDash, out: cli.File?) {
   }
 }
 
+fn run_pass(file: cli.FileOrDash, pass: Pass) -> u8 {
+  error = pass.error_on(load(file))
+  Console.print("{pass.name}: {error?.message() else "ok"}")
+  if error is none { 0 } else { failed_code }
+}
+
+fn list_passes() -> u8 {
+  for pass in Pass.all { Console.print("{pass.name.pad_end(8)}{pass.summary}") }
+  0
+}
+
 fn convert(file: cli.FileOrDash, options: Convert) -> u8 {
   refuse_overwriting(file, options.out)
   save(load(file).program, options.out, options.binary)
@@ -88,8 +108,10 @@ fn generate(options: Generate) -> u8 {
   0
 }
 
-fn run(command: Command) -> u8 {
+fn dispatch(command: Command) -> u8 {
   match command {
+    :run(file, options) => run_pass(file, options.pass)
+    :passes => list_passes()
     :convert(file, options) => convert(file, options)
     :generate(options) => generate(options)
   }
@@ -97,7 +119,7 @@ fn run(command: Command) -> u8 {
 
 fn main() -> u8 {
   options = cli.read<Whittle>("whittle") catch e { return cli.report(e) }
-  run(options.command) catch e {
+  dispatch(options.command) catch e {
     match e {
       Trouble(trouble) =>
         io.report(trouble_code, "whittle: {system.unquoted_line(trouble.message)}")

@@ -60,3 +60,22 @@ test "generate writes a program that can be read" with scenarios {
     expect run_command("generate --functions 10000 --blocks 10000").exit_code == 2
   })
 }
+
+const folds_to_zero = """
+  func @main(%n: int) -> int
+    %four: int = add 2, 2
+    %zero: int = sub %four, 4
+    print %n
+    %ratio: int = div 100, %zero
+    ret %ratio
+  """
+
+test "run says whether a pass fails" with scenarios {
+  with_tool(() => {
+    expect run_command("run tour --pass fold") == CommandResult { stdout: "fold: ok\n" }
+    expect run_command("run - --pass fold", input: folds_to_zero)
+      == CommandResult { exit_code: 1, stdout: "fold: crash: division by zero\n" }
+    expect run_command("run tour --pass polish").exit_code == 2
+    expect run_command("passes").stdout.starts_with("fold    works out")
+  })
+}

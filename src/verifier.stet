@@ -49,6 +49,9 @@ pub fn Verified.block_id(self, at: Int) -> BlockId { @block_ids[at] }
 
 pub fn Verified.block_at(self, at: Int) -> Block { @blocks[@block_ids[at]] }
 
+// Lists the blocks so that each value's definition comes before its uses.
+pub fn Verified.dominance_order(self) -> [BlockId] { @dominators.order[1..] }
+
 // Whether `definition` runs before `use` on every path to it.
 pub fn Verified.precedes(self, definition: Int, use: Int) -> Bool {
   (above, below) = (@block_ids[definition], @block_ids[use])

@@ -1,0 +1,36 @@
+// The optimization passes that a program is tested against. Each has two faults on purpose, which
+// are marked "Fault" in its code. Tests turn them off, to show that it fails for no other reason.
+import ./bytecode { Op, Program }
+import ./passes/fold
+import ./verifier { Problem, Verified }
+
+pub table Pass | summary: Str {
+  fold         | "works out instructions whose inputs are constants"
+}
+
+pub table Crash    | message: Str {
+  division_by_zero | "division by zero"
+}
+
+// An error has no position, so that it stays the same as the program around it shrinks.
+pub type Error = crashed(Crash) | bad_output(Op, Problem)
+
+pub fn Error.message(self) -> Text {
+  match self {
+    :crashed(crash) => "crash: {crash.message}"
+    :bad_output(op, problem) => "bad output: {verifier.describe(op, problem)}"
+  }
+}
+
+pub fn Pass.run(self, source: Verified, is_faulty: Bool) -> Program fails Crash {
+  match self {
+    :fold => fold.run(source, is_faulty)
+  }
+}
+
+// Runs the pass and verifies its output. Returns none if nothing goes wrong.
+pub fn Pass.error_on(self, source: Verified) -> Error? {
+  output = @run(source, is_faulty: true) catch crash { return :crashed(crash) }
+  _ = verifier.verify(output) catch defect { return :bad_output(defect.op, defect.problem) }
+  none
+}

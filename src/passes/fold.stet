@@ -1,0 +1,59 @@
+// Constant folding. Arithmetic wraps at 32 bits, and a shift uses the low five bits of its count.
+import ../bytecode { Op, Operand, Program }
+import ../passes { Crash }
+import ../patch { Patch }
+import ../verifier { Verified }
+
+pub fn run(source: Verified, is_faulty: Bool) -> Program fails Crash {
+  program = source.program
+  var patch = Patch.new(source), inputs = List<Operand>()
+  for id in source.dominance_order() {
+    block = source.blocks[id]
+    for at in block.header..=block.terminator {
+      op = program.code[at].op
+      written = program.operands_of(at)
+      if op is :branch and patch.resolve(written[0]) is :bool(condition) {
+        patch.take_edge(at, condition)
+      }
+
+      if op.role is not :arithmetic { continue }
+      inputs.clear()
+      for operand in written { inputs.push(patch.resolve(operand)) }
+
+      // Fault: this looks for a zero that was written, and misses one that has just been folded.
+      if op is :divide and (if is_faulty { written[1] } else { inputs[1] }) is :int(0) { continue }
+      if simplify(op, inputs, is_faulty) is some(simpler) { patch.replace(at, simpler) }
+    }
+  }
+
+  patch.apply()
+}
+
+fn simplify(op: Op, inputs: [Operand], is_faulty: Bool) -> Operand? fails Crash {
+  match (op, inputs) {
+    (:move, [only]) => only
+    (:invert, [:bool(truth)]) => :bool(not truth)
+    (:select, [:bool(condition), if_true, if_false]) => if condition { if_true } else { if_false }
+    (_, [:int(left), :int(right)]) => evaluate(op, left, right)
+    (:subtract | :bit_xor, [left, right]) if left == right => :int(0)
+    // Fault: this gives C's truth value, which is an int.
+    (:equal, [left, right]) if left == right => if is_faulty { :int(1) } else { :bool(true) }
+    else => none
+  }
+}
+
+fn evaluate(op: Op, left: i32, right: i32) -> Operand? fails Crash {
+  match op {
+    :add => :int(left +% right)
+    :subtract => :int(left -% right)
+    :multiply => :int(left *% right)
+    :divide if right == 0 => fail :division_by_zero
+    :divide => :int(i32.wrap(Int(left) / Int(right)))
+    :bit_and => :int(left & right)
+    :bit_xor => :int(left ^ right)
+    :shift_left => :int(i32.wrap(Int(left) <<% (right & 31)))
+    :equal => :bool(left == right)
+    :less => :bool(left < right)
+    else => none
+  }
+}

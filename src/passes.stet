@@ -1,11 +1,15 @@
 // The optimization passes that a program is tested against. Each has two faults on purpose, which
 // are marked "Fault" in its code. Tests turn them off, to show that it fails for no other reason.
 import ./bytecode { Op, Program }
+import ./passes/cse
+import ./passes/dce
 import ./passes/fold
 import ./verifier { Problem, Verified }
 
 pub table Pass | summary: Str {
   fold         | "works out instructions whose inputs are constants"
+  cse          | "reuses a value in place of working it out again"
+  dce          | "removes the values and parameters that nothing needs"
 }
 
 pub table Crash    | message: Str {
@@ -25,6 +29,8 @@ pub fn Error.message(self) -> Text {
 pub fn Pass.run(self, source: Verified, is_faulty: Bool) -> Program fails Crash {
   match self {
     :fold => fold.run(source, is_faulty)
+    :cse => cse.run(source, is_faulty)
+    :dce => dce.run(source, is_faulty)
   }
 }
 

@@ -33,3 +33,44 @@ test "fold's faults" {
   expect complaint(:fold, "func @f(%n: int) -> bool / %a: bool = eq %n, %n / ret %a")
     == "bad output: 'ret' has an operand of the wrong type"
 }
+
+test "cse reuses values" {
+  expect optimizes(
+    :cse,
+    """
+      func @f(%n: int) -> int / %a: int = add %n, 1 / %b: int = add %n, 1 / %c: int = mul %a, 2
+      %d: int = mul %b, 2 / ret %d
+      """,
+    "func @f(%n: int) -> int / %a: int = add %n, 1 / %c: int = mul %a, 2 / ret %c",
+  )
+}
+
+test "cse's faults" {
+  expect complaint(:cse, """
+    func @f -> int / branch true, ^x, ^y / ^x: / %a: int = add 1, 2 / ret %a
+    ^y: / %b: int = add 1, 2 / ret %b
+    """)
+    == "bad output: 'ret' uses a value that isn't defined on every path to it"
+  expect complaint(:cse, "func @f -> int / %a: bool = copy true / %b: int = copy 1 / ret %b")
+    == "bad output: 'ret' has an operand of the wrong type"
+}
+
+test "dce removes values and parameters" {
+  expect optimizes(
+    :dce,
+    """
+      func @f(%idle: int, %n: int) -> int / %a: int = add %idle, 1 / %b: int = add %n, 1
+      %c: int = call @f(%idle, %b) / ret 0
+      """,
+    "func @f(%n: int) -> int / %b: int = add %n, 1 / %c: int = call @f(%b) / ret 0",
+  )
+}
+
+test "dce's faults" {
+  expect complaint(:dce, "func @f(%a: int, %b: int) -> int / %c: int = call @f(%b, 0) / ret %a")
+    == "bad output: 'call' uses a value that doesn't exist"
+  expect complaint(
+    :dce,
+    "func @f(%a: int) -> int / branch true, ^x(0), ^x(%a) / ^x(%b: int): / ret %b",
+  ) == "bad output: 'branch' uses a value that doesn't exist"
+}

@@ -110,15 +110,17 @@ pub fn target_of(transfer: [Operand]) -> Int {
   header
 }
 
-// Moves every operand that refers to an instruction to the position that's listed for it.
-pub fn Program.renumber(edit self, positions: [Position]) {
-  for edit operand in @operands {
-    match operand {
-      :value(source) => operand = :value(positions[source])
-      :target(header) => operand = :target(positions[header])
-      :int(_) | :bool(_) => {}
-    }
+// If the operand refers to an instruction, moves it to the position that's listed for that.
+pub fn Operand.renumbered(self, positions: [Position]) -> Operand {
+  match self {
+    :value(source) => :value(positions[source])
+    :target(header) => :target(positions[header])
+    :int(_) | :bool(_) => self
   }
+}
+
+pub fn Program.renumber(edit self, positions: [Position]) {
+  for edit operand in @operands { operand = operand.renumbered(positions) }
 }
 
 pub fn zero(wanted: Type) -> Operand {

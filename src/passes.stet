@@ -4,16 +4,19 @@ import ./bytecode { Op, Program }
 import ./passes/cse
 import ./passes/dce
 import ./passes/fold
+import ./passes/inliner
 import ./verifier { Problem, Verified }
 
 pub table Pass | summary: Str {
   fold         | "works out instructions whose inputs are constants"
   cse          | "reuses a value in place of working it out again"
   dce          | "removes the values and parameters that nothing needs"
+  inliner      | "replaces the calls of short functions with their bodies"
 }
 
 pub table Crash    | message: Str {
   division_by_zero | "division by zero"
+  table_overflow   | "the table of values overflowed"
 }
 
 // An error has no position, so that it stays the same as the program around it shrinks.
@@ -31,6 +34,7 @@ pub fn Pass.run(self, source: Verified, is_faulty: Bool) -> Program fails Crash 
     :fold => fold.run(source, is_faulty)
     :cse => cse.run(source, is_faulty)
     :dce => dce.run(source, is_faulty)
+    :inliner => inliner.run(source, is_faulty)
   }
 }
 

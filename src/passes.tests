@@ -74,3 +74,23 @@ test "dce's faults" {
     "func @f(%a: int) -> int / branch true, ^x(0), ^x(%a) / ^x(%b: int): / ret %b",
   ) == "bad output: 'branch' uses a value that doesn't exist"
 }
+
+const square = "func @square(%x: int) -> int / %y: int = mul %x, %x / ret %y"
+
+test "the inliner copies a short function into its caller" {
+  expect optimizes(
+    :inliner,
+    "func @f(%n: int) -> int / %a: int = call @square(%n) / ret %a / {square}",
+    "func @f(%n: int) -> int / %y: int = mul %n, %n / %a: int = copy %y / ret %a / {square}",
+  )
+}
+
+test "the inliner's faults" {
+  caller = "func @f -> int / %a: int = call @g(1, 2, 3) / ret %a"
+  callee = "func @g(%x: int, %y: int, %z: int) -> int / "
+  expect complaint(:inliner, "{caller} / {callee}ret %y")
+    == "bad output: 'copy' uses a value from another function"
+  expect complaint(:inliner, "{caller} / {callee}{"print 0 / ".repeat(5)}ret 0") == "none"
+  expect complaint(:inliner, "{caller} / {callee}{"print 0 / ".repeat(6)}ret 0")
+    == "crash: the table of values overflowed"
+}

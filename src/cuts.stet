@@ -1,0 +1,174 @@
+// The ways to make a program smaller. A kind of cut has a list of sites, and can be made at any of
+// them, or at many at once. Whichever are chosen, the program stays well formed.
+import ./bytecode { Operand, Program, Type }
+import ./patch { Patch }
+import ./size
+import ./verifier { Verified }
+
+// Those that tend to remove the most come first. A site is the position of an instruction, or for
+// the last three, the index of an operand.
+pub table Kind    | summary: Str {
+  drop_function   | "drop a function, and use 0 or false for its calls"
+  keep_major_edge | "collapse a branch to the side that leads to more blocks"
+  return_early    | "return 0 or false in place of a jump or a branch"
+  zero_result     | "drop a print, or use 0 or false for a result or a parameter"
+  keep_minor_edge | "collapse a branch to its other side"
+  merge_block     | "merge a block into the only jump that leads to it"
+  bypass_block    | "drop a block that only jumps to another"
+  forward_first   | "use an instruction's first input for its result"
+  forward_second  | "use its second input"
+  forward_third   | "use its third input"
+  one_result      | "use 1 or true for a result or a parameter"
+  zero_operand    | "use 0 or false for an operand"
+  one_operand     | "use 1 or true for an operand"
+  halve_operand   | "halve a number"
+}
+
+pub type Site = u32
+
+pub fn sites(source: Verified, kind: Kind) -> List<Site> {
+  program = source.program
+  code = program.code
+  count = if kind.is_on_operands() { program.operands.size } else { code.size }
+  var found = List<Site>()
+  for at in 0..count {
+    is_site = match kind {
+      :drop_function => code[at].op is :func
+      :keep_major_edge | :keep_minor_edge => code[at].op is :branch
+      :return_early => code[at].op is :jump | :branch
+      :zero_result => code[at].has_value() or code[at].op is :print
+      :one_result => code[at].has_value()
+      :merge_block => code[at].op is :jump and source.block_at(goal_of(program, at)).incoming == 1
+      :bypass_block => can_bypass(source, at)
+      :forward_first | :forward_second | :forward_third => forwarded(program, at, kind) is not none
+      :zero_operand | :one_operand | :halve_operand =>
+        simpler_operand(program, at, kind) is not none
+    }
+
+    if is_site { found.push(u32(at)) }
+  }
+
+  found
+}
+
+// Makes the cut at each of the chosen sites, which come from `sites`.
+pub fn apply(source: Verified, kind: Kind, chosen: [Site]) -> Program {
+  program = source.program
+  if kind.is_on_operands() { return simplify_operands(program, kind, chosen) }
+
+  var patch = Patch.new(source)
+  match kind {
+    :drop_function => drop_functions(program, chosen, edit patch)
+    :keep_major_edge => for at in chosen { patch.take_edge(at, major_side(source, at)) }
+    :keep_minor_edge => for at in chosen { patch.take_edge(at, not major_side(source, at)) }
+    :return_early => for at in chosen { patch.return_early(at) }
+    :zero_result => for at in chosen { patch.replace(at, bytecode.zero(program.code[at].yields)) }
+    :one_result => for at in chosen { patch.replace(at, one(program.code[at].yields)) }
+    :merge_block => for at in chosen { patch.merge(at) }
+    :bypass_block => bypass_blocks(program, chosen, edit patch)
+    :forward_first | :forward_second | :forward_third => for at in chosen {
+      patch.replace(at, forwarded(program, at, kind) else panic("a site has such an input"))
+    }
+    :zero_operand | :one_operand | :halve_operand => panic("these need no patch")
+  }
+
+  patch.apply()
+}
+
+fn Kind.is_on_operands(self) -> Bool { self is :zero_operand | :one_operand | :halve_operand }
+
+fn one(wanted: Type) -> Operand {
+  if wanted is :bool { :bool(true) } else { :int(1) }
+}
+
+// Where a jump or a call leads.
+fn goal_of(program: Program, at: Int) -> Int { bytecode.target_of(program.operands_of(at)) }
+
+fn drop_functions(program: Program, headers: [Site], edit patch: Patch) {
+  var is_dropped = List.filled(program.code.size, false)
+  for header in headers {
+    is_dropped[header] = true
+    patch.remove(header)
+  }
+
+  for at, instruction in program.code {
+    if instruction.op is :call and is_dropped[goal_of(program, at)] {
+      patch.replace(at, bytecode.zero(instruction.yields))
+    }
+  }
+}
+
+// Returns the condition whose edge leads to more of the blocks that the branch dominates. The way
+// to any one block takes few minor edges, so long runs of branches can be collapsed at once, where
+// always keeping the true side would cut that block off.
+fn major_side(source: Verified, branch: Int) -> Bool {
+  edge_weight(source, branch, true) >= edge_weight(source, branch, false)
+}
+
+fn edge_weight(source: Verified, branch: Int, condition: Bool) -> Int {
+  header = bytecode.target_of(source.program.edge(branch, condition))
+  if source.precedes(branch, header) {
+    source.dominators.weight(source.block_id(header))
+  } else {
+    0
+  }
+}
+
+// A jump's arguments would be copied to each edge into its block, so it may only have any if
+// there's just one.
+fn can_bypass(source: Verified, header: Int) -> Bool {
+  program = source.program
+  program.code[header].op is :block
+    and program.code[header + 1].op is :jump
+    and goal_of(program, header + 1) != header
+    and (program.operands_of(header + 1).size == 1 or source.block_at(header).incoming == 1)
+}
+
+// Of two chosen blocks where one jumps to the other, only the first to be chosen is bypassed.
+fn bypass_blocks(program: Program, headers: [Site], edit patch: Patch) {
+  var bypassed = Set<Int>(), goals = Set<Int>()
+  for header in headers {
+    goal = goal_of(program, header + 1)
+    if goals.has(header) or bypassed.has(goal) { continue }
+    bypassed.add(header)
+    goals.add(goal)
+    patch.bypass(header)
+  }
+}
+
+// Returns the input that this kind of cut would use for an instruction's result, if it has one of
+// the right type.
+fn forwarded(program: Program, at: Int, kind: Kind) -> Operand? {
+  instruction = program.code[at]
+  if not instruction.has_value() { return none }
+  index = Int(kind) - Int(Kind.forward_first) + Int(instruction.op is :call)
+  input = try program.operands_of(at).get(index)
+  if program.type_of(input) == instruction.yields { input } else { none }
+}
+
+// Returns the constant that this kind of cut would use for an operand, if that's a step forward.
+fn simpler_operand(program: Program, index: Int, kind: Kind) -> Operand? {
+  operand = program.operands[index]
+  constant: Operand = match (kind, operand) {
+    (_, :target(_)) => return none
+    (:zero_operand, _) => bytecode.zero(program.type_of(operand))
+    (:one_operand, _) => one(program.type_of(operand))
+    (:halve_operand, :int(number)) => :int(number / 2)
+    else => return none
+  }
+
+  is_simpler = operand is :value(_) or size.length_of(constant) < size.length_of(operand)
+  if is_simpler { constant } else { none }
+}
+
+fn simplify_operands(program: Program, kind: Kind, indexes: [Site]) -> Program {
+  var out = program
+  for index in indexes {
+    out.set_operand(
+      index,
+      simpler_operand(program, index, kind) else panic("a site can be simpler"),
+    )
+  }
+
+  out
+}

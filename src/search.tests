@@ -1,0 +1,65 @@
+import ./generator
+import ./samples
+
+// Tries every single cut afresh, with no memory of earlier candidates.
+fn can_shrink(source: Verified, pass: Pass) -> Bool {
+  Kind.all.any(kind => cuts.sites(source, kind).any(site => {
+    pass.error_on(verifier.verify(cuts.apply(source, kind, [site]))) == pass.error_on(source)
+  }))
+}
+
+// Follows a whole search from outside, and checks each of its rules.
+test "a search keeps its rules" (pass: Pass, seed: u64, small_budget: u8?) {
+  set_time_limit(120s)
+  input = generator.generate(seed, 8, 3)
+  budget = small_budget.map(small => Int(small)) else 100_000
+  var search = Search.start(input, pass, budget) else {
+    expect pass.error_on(input) is none
+    return
+  }
+
+  var best = input.program, tested = Set<List<u8>>()
+  ending = search.reduce(trial => {
+    candidate = trial.candidate.program
+    expect verifier.verify(candidate) succeeds
+    expect size.of(candidate).is_below(size.of(best))
+    expect not tested.has(binary.encode(candidate))
+    tested.add(binary.encode(candidate))
+    if trial.error == pass.error_on(input) { best = candidate }
+  })
+
+  expect search.best.program == best
+  expect pass.error_on(search.best) == pass.error_on(input)
+  expect search.tests == tested.size <= budget
+  match ending {
+    :minimal => expect not can_shrink(search.best, pass)
+    :out_of_budget => expect search.tests == budget
+  }
+}
+
+fn reduced(text: Str, pass: Pass, budget: Size = 1000) -> (Search, Ending) {
+  var search = Search.start(samples.verified(text), pass, budget) else panic("the sample fails")
+  ending = search.reduce(_ => {})
+  (search, ending)
+}
+
+// The crash hides the bad output, which has a smaller example.
+const two_faults = """
+  func @f(%n: int) -> bool / %a: bool = eq %n, %n / ret %a
+  func @g -> int / %zero: int = sub 7, 7 / %b: int = div 12, %zero / print %b / ret %b
+  """
+
+test "a smaller program that fails in another way isn't accepted" {
+  (search, ending) = reduced(two_faults, :fold)
+  expect ending == :minimal
+  expect search.best.program
+    == samples.program("func @g -> int / %zero: int = sub 0, 0 / %b: int = div 0, %zero / ret 0")
+  expect search.recalled > 0
+}
+
+test "a budget that's just enough doesn't run out" {
+  needed = reduced(two_faults, :fold).0.tests
+  expect reduced(two_faults, :fold, needed).1 == :minimal
+  expect reduced(two_faults, :fold, needed - 1).1 == :out_of_budget
+  expect reduced(two_faults, :fold, 0).0.best.program == samples.program(two_faults)
+}

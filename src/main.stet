@@ -5,18 +5,30 @@ import system
 import ./assembly
 import ./binary
 import ./bytecode { Program }
+import ./cuts { Kind }
 import ./generator
 import ./passes { Pass }
+import ./search { Search, Trial }
 import ./verifier { Verified }
 
 // Shrinks a bytecode program that makes an optimization pass fail.
 data Whittle { command: Command }
 
 type Command =
+  | reduce(file: cli.FileOrDash, Reduce)    // shrink a program that makes a pass fail
   | run(file: cli.FileOrDash, Run)          // say whether a pass fails on a program
   | passes                                  // list the passes
+  | cuts                                    // list the kinds of cut
   | convert(file: cli.FileOrDash, Convert)  // write a program as text or as binary
   | generate(Generate)                      // write a random program
+
+data Reduce {
+  pass: Pass,             // the pass that fails
+  budget: Size = 10_000,  // test at most N candidates
+  out: cli.File?,         // write to this file, and not to standard output
+  binary: Bool,           // write binary, and not text
+  verbose: Bool,          // report each test
+}
 
 data Run {
   pass: Pass,  // the pass to run
@@ -36,6 +48,11 @@ data Generate {
 } where functions * blocks <= generator.max_blocks, "that's more blocks than the format can hold"
 
 Whittle is cli.Cli { command as "COMMAND" }
+
+Reduce is cli.Cli {
+  pass as "-p --pass", out as "-o --out FILE", verbose as "-v --verbose"
+}
+
 Run is cli.Cli { pass as "-p --pass" }
 Convert is cli.Cli { out as "-o --out FILE" }
 Generate is cli.Cli { out as "-o --out FILE" }
@@ -43,8 +60,10 @@ Generate is cli.Cli { out as "-o --out FILE" }
 // Why a command couldn't do its work, in words for the user.
 data Trouble { message: Text }
 
-const failed_code: u8 = 1
+// The exit codes. The first is for a pass that fails in `run`, or that doesn't in `reduce`.
+const verdict_code: u8 = 1
 const trouble_code: u8 = 2
+const out_of_budget_code: u8 = 3
 
 fn load(file: cli.FileOrDash) -> Verified {
   // Positions have 32 bits, and every instruction and operand takes at least a byte.
@@ -85,14 +104,59 @@ fn refuse_overwriting(file: cli.FileOrDash, out: cli.File?) {
   }
 }
 
+fn reduce(file: cli.FileOrDash, options: Reduce) -> u8 {
+  refuse_overwriting(file, options.out)
+  input = load(file)
+  input_size = input.program.code.size
+  var search = Search.start(input, options.pass, options.budget) else {
+    io.print_error("whittle: {options.pass.name} doesn't fail on this program")
+    return verdict_code
+  }
+
+  io.print_error("{options.pass.name}: {search.error.message()}")
+  wanted = search.error
+  ending = search.reduce(trial => if options.verbose { report_trial(trial, wanted) })
+  save(search.best.program, options.out, options.binary)
+
+  sizes = "{input_size} -> {search.best.program.code.size} instructions"
+  io.print_error(
+    "{sizes} in {search.tests.with_noun("test", "tests")}, and {search.recalled} saved by remembering"
+  )
+  match ending {
+    :minimal => {
+      io.print_error("minimal: no single cut keeps the error")
+      0
+    }
+    :out_of_budget => {
+      io.print_error("the budget ran out: reduce the output again to go on")
+      out_of_budget_code
+    }
+  }
+}
+
+fn report_trial(trial: Trial, wanted: passes.Error) {
+  outcome = match trial.error {
+    none => "no failure"
+    some(error) => if error == wanted { "accepted" } else { "another error: {error.message()}" }
+  }
+
+  cut = "{trial.kind.name} at {trial.sites.with_noun("site", "sites")}"
+  io.print_error("test {trial.number}: {cut} leaves {trial.candidate.program.code.size}: {outcome}")
+}
+
 fn run_pass(file: cli.FileOrDash, pass: Pass) -> u8 {
   error = pass.error_on(load(file))
   Console.print("{pass.name}: {error?.message() else "ok"}")
-  if error is none { 0 } else { failed_code }
+  if error is none { 0 } else { verdict_code }
 }
 
 fn list_passes() -> u8 {
   for pass in Pass.all { Console.print("{pass.name.pad_end(8)}{pass.summary}") }
+  0
+}
+
+fn list_cuts() -> u8 {
+  for kind in Kind.all { Console.print("{kind.name.pad_end(17)}{kind.summary}") }
   0
 }
 
@@ -110,8 +174,10 @@ fn generate(options: Generate) -> u8 {
 
 fn dispatch(command: Command) -> u8 {
   match command {
+    :reduce(file, options) => reduce(file, options)
     :run(file, options) => run_pass(file, options.pass)
     :passes => list_passes()
+    :cuts => list_cuts()
     :convert(file, options) => convert(file, options)
     :generate(options) => generate(options)
   }

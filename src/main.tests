@@ -1,5 +1,5 @@
 // These tests run the real main on a simulated machine.
-import server/scenarios { CommandResult, read_file, run_command }
+import server/scenarios { CommandResult, check_all_or_nothing, read_file, run_command }
 import ./samples
 
 fn with_tool(scene: fn()) {
@@ -78,4 +78,65 @@ test "run says whether a pass fails" with scenarios {
     expect run_command("run tour --pass polish").exit_code == 2
     expect run_command("passes").stdout.starts_with("fold    works out")
   })
+}
+
+const tiny_division = "func @f0() -> int\n  %0: int = sub 0, 0\n  %1: int = div 0, %0\n  ret 0\n"
+
+test "reduce writes a tiny example that fails in the same way" with scenarios {
+  with_tool(() => {
+    reduced = run_command("reduce - --pass fold", input: folds_to_zero)
+    report = """
+      fold: crash: division by zero
+      7 -> 4 instructions in 34 tests, and 21 saved by remembering
+      minimal: no single cut keeps the error
+
+      """
+    expect reduced == CommandResult { stdout: tiny_division, stderr: report }
+    expect run_command("reduce - -p fold --binary -o tiny", input: folds_to_zero).stdout == ""
+    expect run_command("convert tiny").stdout == tiny_division
+    expect run_command("run tiny -p fold").stdout == "fold: crash: division by zero\n"
+  })
+}
+
+test "when the budget runs out, reduce writes the best so far" with scenarios {
+  with_tool(() => {
+    report = """
+      fold: crash: division by zero
+      test 1: drop_function at 1 site leaves 0: no failure
+      test 2: zero_result at 5 sites leaves 2: no failure
+      7 -> 7 instructions in 2 tests, and 0 saved by remembering
+      the budget ran out: reduce the output again to go on
+
+      """
+    expect run_command("reduce - -p fold --budget 2 -v -o part", input: folds_to_zero)
+      == CommandResult { exit_code: 3, stderr: report }
+    expect run_command("reduce part -p fold --budget 20 -o less").exit_code == 3
+    expect run_command("convert less").stdout.size < run_command("convert part").stdout.size
+    expect run_command("run less -p fold").stdout == "fold: crash: division by zero\n"
+    expect run_command("reduce less -p fold").stdout == tiny_division
+    expect run_command("reduce part -p fold --budget -1").exit_code == 2
+  })
+}
+
+test "reduce writes nothing if the pass doesn't fail" with scenarios {
+  with_tool(() => {
+    expect run_command("reduce tour -p fold -o tiny")
+      == CommandResult { exit_code: 1, stderr: "whittle: fold doesn't fail on this program\n" }
+    expect read_file("tiny") is none
+  })
+}
+
+test "reduce doesn't overwrite its input" with scenarios {
+  with_tool(() => {
+    expect run_command("reduce tour -p fold -o tour")
+      == refusal("the output would overwrite the input")
+  })
+}
+
+test "whatever fails, the output is written whole or not at all" with scenarios {
+  with_tool(() => check_all_or_nothing("reduce - -p fold -o tiny", input: folds_to_zero))
+}
+
+test "cuts lists each kind" with scenarios {
+  with_tool(() => expect run_command("cuts").stdout.lines().size == Kind.all.size)
 }

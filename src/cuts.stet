@@ -75,7 +75,7 @@ pub fn apply(source: Verified, kind: Kind, chosen: [Site]) -> Program {
   patch.apply()
 }
 
-fn Kind.is_on_operands(self) -> Bool { self is :zero_operand | :one_operand | :halve_operand }
+pub fn Kind.is_on_operands(self) -> Bool { self is :zero_operand | :one_operand | :halve_operand }
 
 fn one(wanted: Type) -> Operand {
   if wanted is :bool { :bool(true) } else { :int(1) }

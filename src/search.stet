@@ -41,7 +41,10 @@ pub fn Search.start(take input: Verified, pass: Pass, budget: Size) -> Search? {
 
 pub fn Search.reduce(edit self, observe: fn(Trial)) -> Ending {
   {
-    @cut_in_batches(observe)
+    // A cut of an operand removes nothing, so it waits until the program is small and tests are
+    // cheap.
+    @cut_in_batches(Kind.all.filter(kind => not kind.is_on_operands()), observe)
+    @cut_in_batches(Kind.all.filter(kind => kind.is_on_operands()), observe)
     @cut_singly(observe)
   } catch _ {
     return :out_of_budget
@@ -51,12 +54,17 @@ pub fn Search.reduce(edit self, observe: fn(Trial)) -> Ending {
 }
 
 // Cuts each kind's sites all at once, then in halves, then in quarters and so on. A kind is
-// repeated for as long as it works, so a failure in one place is found by bisection.
-fn Search.cut_in_batches(edit self, observe: fn(Trial)) fails OutOfBudget {
+// repeated for as long as it removes an eighth of the program, so a failure in one place is found
+// by bisection.
+fn Search.cut_in_batches(edit self, kinds: [Kind], observe: fn(Trial)) fails OutOfBudget {
   var parts = 1
-  while Kind.all.any(kind => cuts.sites(@best, kind).size > parts) {
-    for kind in Kind.all {
-      while @sweep(kind, parts, observe) {}
+  while kinds.any(kind => cuts.sites(@best, kind).size > parts) {
+    for kind in kinds {
+      loop {
+        before = @best_size.instructions
+        _ = @sweep(kind, parts, observe)
+        if @best_size.instructions >= before - before / 8 { break }
+      }
     }
 
     parts *= 2

@@ -1,6 +1,7 @@
 // The ways to make a program smaller. A kind of cut has a list of sites, and can be made at any of
 // them, or at many at once. Whichever are chosen, the program stays well formed.
 import ./bytecode { Operand, Program, Type }
+import ./constants
 import ./patch { Patch }
 import ./size
 import ./verifier { Verified }
@@ -12,6 +13,7 @@ pub table Kind    | summary: Str {
   keep_major_edge | "collapse a branch to the side that leads to more blocks"
   return_early    | "return 0 or false in place of a jump or a branch"
   zero_result     | "drop a print, or use 0 or false for a result or a parameter"
+  known_result    | "use the constant that a result works out to"
   keep_minor_edge | "collapse a branch to its other side"
   merge_block     | "merge a block into the only jump that leads to it"
   bypass_block    | "drop a block that only jumps to another"
@@ -30,6 +32,7 @@ pub fn sites(source: Verified, kind: Kind) -> List<Site> {
   program = source.program
   code = program.code
   count = if kind.is_on_operands() { program.operands.size } else { code.size }
+  known = if kind is :known_result { constants.known_values(source) } else { [] }
   var found = List<Site>()
   for at in 0..count {
     is_site = match kind {
@@ -37,6 +40,7 @@ pub fn sites(source: Verified, kind: Kind) -> List<Site> {
       :keep_major_edge | :keep_minor_edge => code[at].op is :branch
       :return_early => code[at].op is :jump | :branch
       :zero_result => code[at].has_value() or code[at].op is :print
+      :known_result => known[at] is not none
       :one_result => code[at].has_value()
       :merge_block => code[at].op is :jump and source.block_at(goal_of(program, at)).incoming == 1
       :bypass_block => can_bypass(source, at)
@@ -64,6 +68,12 @@ pub fn apply(source: Verified, kind: Kind, chosen: [Site]) -> Program {
     :return_early => for at in chosen { patch.return_early(at) }
     :zero_result => for at in chosen { patch.replace(at, bytecode.zero(program.code[at].yields)) }
     :one_result => for at in chosen { patch.replace(at, one(program.code[at].yields)) }
+    :known_result => {
+      known = constants.known_values(source)
+      for at in chosen {
+        patch.replace(at, known[at] else panic("a site's value is known"))
+      }
+    }
     :merge_block => for at in chosen { patch.merge(at) }
     :bypass_block => bypass_blocks(program, chosen, edit patch)
     :forward_first | :forward_second | :forward_third => for at in chosen {

@@ -84,3 +84,14 @@ test "cuts of operands" {
     "{head} print %n / ret -1073741824",
   ])
 }
+
+test "a result can become the constant that it works out to" {
+  expect gives(
+    :known_result,
+    "{head} %a: int = add 2, 3 / %b: int = mul %a, 4 / %c: int = add %b, %n / ret %c",
+    [
+      "{head} %b: int = mul 5, 4 / %c: int = add %b, %n / ret %c",
+      "{head} %a: int = add 2, 3 / %c: int = add 20, %n / ret %c",
+    ],
+  )
+}

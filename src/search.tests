@@ -63,3 +63,10 @@ test "a budget that's just enough doesn't run out" {
   expect reduced(two_faults, :fold, needed - 1).1 == :out_of_budget
   expect reduced(two_faults, :fold, 0).0.best.program == samples.program(two_faults)
 }
+
+test "a long sum that has to come to zero is shortened" {
+  var text = "func @f -> int / %v0: int = copy -300"
+  for step in 1..=300 { text.add(" / %v{step}: int = add %v{step - 1}, 1") }
+  (search, ending) = reduced("{text} / %ratio: int = div 7, %v300 / ret %ratio", :fold, budget: 100)
+  expect ending == :minimal and search.best.program.code.size == 4
+}

@@ -1,5 +1,6 @@
-// Constant folding. Arithmetic wraps at 32 bits, and a shift uses the low five bits of its count.
+// Constant folding.
 import ../bytecode { Op, Operand, Program }
+import ../constants
 import ../passes { Crash }
 import ../patch { Patch }
 import ../verifier { Verified }
@@ -32,28 +33,13 @@ pub fn run(source: Verified, is_faulty: Bool) -> Program fails Crash {
 fn simplify(op: Op, inputs: [Operand], is_faulty: Bool) -> Operand? fails Crash {
   match (op, inputs) {
     (:move, [only]) => only
-    (:invert, [:bool(truth)]) => :bool(not truth)
     (:select, [:bool(condition), if_true, if_false]) => if condition { if_true } else { if_false }
-    (_, [:int(left), :int(right)]) => evaluate(op, left, right)
+    (:divide, [:int(_), :int(0)]) => fail :division_by_zero
     (:subtract | :bit_xor, [left, right]) if left == right => :int(0)
     // Fault: this gives C's truth value, which is an int.
-    (:equal, [left, right]) if left == right => if is_faulty { :int(1) } else { :bool(true) }
-    else => none
-  }
-}
-
-fn evaluate(op: Op, left: i32, right: i32) -> Operand? fails Crash {
-  match op {
-    :add => :int(left +% right)
-    :subtract => :int(left -% right)
-    :multiply => :int(left *% right)
-    :divide if right == 0 => fail :division_by_zero
-    :divide => :int(i32.wrap(Int(left) / Int(right)))
-    :bit_and => :int(left & right)
-    :bit_xor => :int(left ^ right)
-    :shift_left => :int(i32.wrap(Int(left) <<% (right & 31)))
-    :equal => :bool(left == right)
-    :less => :bool(left < right)
-    else => none
+    (:equal, [:value(left), :value(right)]) if left == right => {
+      if is_faulty { :int(1) } else { :bool(true) }
+    }
+    else => constants.evaluate(op, inputs)
   }
 }

@@ -4,7 +4,6 @@ import io
 import system
 import ./assembly
 import ./binary
-import ./bytecode { Program }
 import ./cuts { Kind }
 import ./generator
 import ./passes { Pass }
@@ -93,7 +92,8 @@ fn load_text(name: Str, contents: [u8]) -> Verified {
   }
 }
 
-fn save(program: Program, out: cli.File?, is_binary: Bool) {
+fn save(verified: Verified, out: cli.File?, is_binary: Bool) {
+  program = verified.program
   bytes = if is_binary { binary.encode(program) } else { assembly.print(program).into_bytes() }
   io.save_or_print(out?.path(), add => add(bytes))
 }
@@ -105,6 +105,17 @@ fn refuse_overwriting(file: cli.FileOrDash, out: cli.File?) {
 }
 
 fn reduce(file: cli.FileOrDash, options: Reduce) -> u8 {
+  // What's written fails just as what was read does, and is no longer.
+  claim before save(example, _, _) {
+    any load(_) returned original {
+      options.pass.error_on(example) is not none
+        and options.pass.error_on(example) == options.pass.error_on(original)
+        and example.program.code.size <= original.program.code.size
+    }
+  }
+
+  claim if succeeds and result == 0 { save returned _ and Search.reduce returned :minimal }
+
   refuse_overwriting(file, options.out)
   input = load(file)
   input_size = input.program.code.size
@@ -116,7 +127,7 @@ fn reduce(file: cli.FileOrDash, options: Reduce) -> u8 {
   io.print_error("{options.pass.name}: {search.error.message()}")
   wanted = search.error
   ending = search.reduce(trial => if options.verbose { report_trial(trial, wanted) })
-  save(search.best.program, options.out, options.binary)
+  save(search.best, options.out, options.binary)
 
   sizes = "{input_size} -> {search.best.program.code.size} instructions"
   io.print_error(
@@ -162,13 +173,13 @@ fn list_cuts() -> u8 {
 
 fn convert(file: cli.FileOrDash, options: Convert) -> u8 {
   refuse_overwriting(file, options.out)
-  save(load(file).program, options.out, options.binary)
+  save(load(file), options.out, options.binary)
   0
 }
 
 fn generate(options: Generate) -> u8 {
   generated = generator.generate(options.seed, options.functions, options.blocks)
-  save(generated.program, options.out, options.binary)
+  save(generated, options.out, options.binary)
   0
 }
 

@@ -18,8 +18,8 @@ type Digest = [u8; 32]
 fn digest_of(program: Program) -> Digest { sha256.sha256(binary.encode(program)) }
 
 pub type Search {
-  pass: Pass,
-  budget: Size,
+  pub readonly pass: Pass,
+  pub readonly budget: Size,
   pub readonly error: Error,
   pub readonly best: Verified,
   best_size: ProgramSize,
@@ -28,18 +28,71 @@ pub type Search {
   pub readonly recalled: Size = 0,
   // One that was accepted can't come up again, since every later candidate is smaller.
   rejected: Set<Digest> = Set(),
+  witnesses: ProofOnly<SpecMap<Digest, Verified>> = proof_only(SpecMap<Digest, Verified>()),
+}
+  claim @pass.error_on(@best) == @error
+  claim @best_size == size.of(@best.program)
+  claim @tests <= @budget
+
+  // A digest is only remembered for a program that doesn't fail with the error.
+  claim every digest in @rejected {
+    @witnesses.get(digest) is some(witness)
+      and digest_of(witness.program) == digest
+      and @pass.error_on(witness) != @error
+  }
+
+// The search has the same job as before, and its program is the same or smaller.
+spec fn Search.follows(self, earlier: Search) -> Bool {
+  @pass == earlier.pass
+    and @budget == earlier.budget
+    and @error == earlier.error
+    and (identical(@best, earlier.best) or @best_size.is_below(earlier.best_size))
+}
+
+spec fn Search.has_forgotten_nothing(self, earlier: Search) -> Bool {
+  every digest in earlier.rejected { @rejected.has(digest) }
+}
+
+// The cut gives a program that's no smaller, or one whose digest was rejected.
+spec fn Search.rules_out(self, kind: Kind, sites: [Site]) -> Bool {
+  if cuts.apply(@best, kind, sites) returns candidate {
+    not size.of(candidate).is_below(@best_size) or @rejected.has(digest_of(candidate))
+  }
+}
+
+spec fn Search.rules_out_each(self, kind: Kind) -> Bool {
+  if cuts.sites(@best, kind) returns sites {
+    every site in sites { @rules_out(kind, [site]) }
+  }
 }
 
 type OutOfBudget {}
 
 // Returns none if the pass doesn't fail on the input. This run isn't charged to the budget.
 pub fn Search.start(take input: Verified, pass: Pass, budget: Size) -> Search? {
+  claim (result is none) == (pass.error_on(old input) is none)
+  claim if result is some(search) {
+    identical(search.best, old input)
+      and search.pass == pass
+      and search.budget == budget
+      and search.tests == 0
+  }
+
   error = try pass.error_on(input)
   best_size = size.of(input.program)
   Search { pass, budget, error, best: input, best_size }
 }
 
+// Shrinks `best` as far as it can, and tells `observe` of each test.
 pub fn Search.reduce(edit self, observe: fn(Trial)) -> Ending {
+  claim @follows(old self)
+  claim @best.program.code.size <= (old self).best.program.code.size
+  claim Pass.error_on.calls.size == @tests - old @tests
+  claim if result is :out_of_budget { @tests == @budget }
+  claim if result is :minimal {
+    every kind: Kind { @rules_out_each(kind) }
+  }
+
   {
     // A cut of an operand removes nothing, so it waits until the program is small and tests are
     // cheap.
@@ -57,6 +110,10 @@ pub fn Search.reduce(edit self, observe: fn(Trial)) -> Ending {
 // repeated for as long as it removes an eighth of the program, so a failure in one place is found
 // by bisection.
 fn Search.cut_in_batches(edit self, kinds: [Kind], observe: fn(Trial)) fails OutOfBudget {
+  claim @follows(old self)
+  claim Pass.error_on.calls.size == @tests - old @tests
+  claim if fails { @tests == @budget }
+
   var parts = 1
   while kinds.any(kind => cuts.sites(@best, kind).size > parts) {
     for kind in kinds {
@@ -73,9 +130,22 @@ fn Search.cut_in_batches(edit self, kinds: [Kind], observe: fn(Trial)) fails Out
 
 // One cut can make way for another, so this goes on until a whole round has changed nothing.
 fn Search.cut_singly(edit self, observe: fn(Trial)) fails OutOfBudget {
+  claim @follows(old self)
+  claim Pass.error_on.calls.size == @tests - old @tests
+  claim if fails { @tests == @budget }
+  claim if succeeds {
+    every kind: Kind { @rules_out_each(kind) }
+  }
+
   loop {
+    invariant @follows(old self)
+
     var has_shrunk = false
-    for kind in Kind.all {
+    for done, kind in Kind.all {
+      invariant @follows(old self)
+      invariant has_shrunk
+        or every earlier: Kind { Int(earlier) >= done or @rules_out_each(earlier) }
+
       if @sweep(kind, parts: none, observe) { has_shrunk = true }
     }
 
@@ -87,11 +157,30 @@ fn Search.cut_singly(edit self, observe: fn(Trial)) fails OutOfBudget {
 // It goes backward, so that a cut seldom moves the sites that are still to come. Returns whether
 // any was accepted.
 fn Search.sweep(edit self, kind: Kind, parts: Int?, observe: fn(Trial)) -> Bool fails OutOfBudget {
+  claim @follows(old self)
+  claim Pass.error_on.calls.size == @tests - old @tests
+  claim if fails { @tests == @budget }
+  claim if succeeds and not result {
+    identical(@best, old @best)
+      and @has_forgotten_nothing(old self)
+      and (parts is not none or @rules_out_each(kind))
+  }
+
   var sites = cuts.sites(@best, kind), has_shrunk = false
   width = if parts is some(count) { sites.size.ceil_div(count) } else { 1 }
   var end = sites.size
+  spec first_sites = sites
   while end > 0 {
+    invariant 0 <= end <= sites.size
+    invariant @follows(old self)
+    invariant has_shrunk
+      or (identical(@best, old @best) and @has_forgotten_nothing(old self) and sites == first_sites)
+    invariant has_shrunk
+      or parts is not none
+      or every at in end..sites.size { @rules_out(kind, [sites[at]]) }
+
     start = max(end - width, 0)
+    prove parts is not none or sites[start..end] == [sites[start]]
     if @attempt(kind, sites[start..end], observe) {
       sites = cuts.sites(@best, kind)
       has_shrunk = true
@@ -106,6 +195,13 @@ fn Search.sweep(edit self, kind: Kind, parts: Int?, observe: fn(Trial)) -> Bool 
 // Returns whether the cut was accepted.
 fn Search.attempt(edit self, kind: Kind, sites: [Site], observe: fn(Trial)) -> Bool
     fails OutOfBudget {
+  claim @follows(old self)
+  claim Pass.error_on.calls.size == @tests - old @tests
+  claim if fails { @tests == @budget }
+  claim @has_forgotten_nothing(old self)
+  claim if succeeds and result { @best_size.is_below(old @best_size) }
+  claim if succeeds and not result { identical(@best, old @best) and @rules_out(kind, sites) }
+
   program = cuts.apply(@best, kind, sites)
   candidate_size = size.of(program)
   if not candidate_size.is_below(@best_size) { return false }
@@ -125,6 +221,7 @@ fn Search.attempt(edit self, kind: Kind, sites: [Site], observe: fn(Trial)) -> B
   observe(Trial { number: @tests, kind, sites: sites.size, candidate, error })
   if error != @error {
     @rejected.add(digest)
+    @witnesses = proof_only(@witnesses.with_entry(digest, candidate))
     return false
   }
 

@@ -138,8 +138,6 @@ fn Search.cut_singly(edit self, observe: fn(Trial)) fails OutOfBudget {
   }
 
   loop {
-    invariant @follows(old self)
-
     var has_shrunk = false
     for done, kind in Kind.all {
       invariant @follows(old self)
@@ -171,7 +169,6 @@ fn Search.sweep(edit self, kind: Kind, parts: Int?, observe: fn(Trial)) -> Bool 
   var end = sites.size
   spec first_sites = sites
   while end > 0 {
-    invariant 0 <= end <= sites.size
     invariant @follows(old self)
     invariant has_shrunk
       or (identical(@best, old @best) and @has_forgotten_nothing(old self) and sites == first_sites)

@@ -1,0 +1,89 @@
+// Everything after the verifier trusts it. So these tests give it programs that are nearly right,
+// and check that whatever it accepts is safe to use.
+import random { Rng }
+import ./assembly
+import ./binary
+import ./bytecode { Op, Operand, Program, Type }
+import ./cuts { Kind }
+import ./generator
+import ./passes { Pass }
+import ./verifier
+
+// Changes, drops or adds one operand, or changes one instruction's opcode or type.
+fn mutated(program: Program, edit rng: Rng) -> Program {
+  victim = rng.below(program.code.size)
+  position = u32(rng.below(program.code.size + 1))
+  stray = [
+    Operand.value(position),
+    :value(position),
+    :target(position),
+    :int(2),
+    :bool(true),
+  ][rng.below(5)]
+  var out = Program.new()
+  for at, instruction in program.code {
+    var op = instruction.op, yields = instruction.yields, operands = copy program.operands_of(at)
+    if at == victim {
+      match rng.below(8) {
+        0 => op = Op.all[rng.below(Op.all.size)]
+        1 => yields = Type.all[rng.below(Type.all.size)]
+        2 => _ = operands.pop()
+        3 => operands.push(stray)
+        else => if not operands.is_empty() { operands[rng.below(operands.size)] = stray }
+      }
+    }
+
+    _ = out.add(op, yields, operands)
+  }
+
+  out
+}
+
+// Walks every path from every function's start, an instruction at a time, stopping at `definition`.
+fn is_reached_without(program: Program, use: Int, definition: Int) -> Bool {
+  var pending = List<Int>(), seen = Set<Int>()
+  for at, instruction in program.code {
+    if instruction.op is :func { pending.push(at) }
+  }
+
+  while pending.pop() is some(at) {
+    if at == use { return true }
+    if at == definition or seen.has(at) { continue }
+    seen.add(at)
+    if program.code[at].op.role is not :terminator {
+      pending.push(at + 1)
+      continue
+    }
+
+    for operand in program.operands_of(at) {
+      if operand is :target(header) { pending.push(header) }
+    }
+  }
+
+  false
+}
+
+test "what the verifier accepts can be run, printed, cut and optimized" (
+  seed: u64,
+  kind: Kind,
+  pass: Pass,
+) {
+  set_time_limit(120s)
+  var rng = random.new(seed)
+  original = generator.generate(seed, 2, 4).program
+  for _ in 0..10 {
+    program = binary.decode(binary.encode(mutated(original, edit rng)))
+    source = verifier.verify(program) catch _ { continue }
+    for at in 0..program.code.size {
+      for operand in program.operands_of(at) {
+        if operand is :value(definition) { expect not is_reached_without(program, at, definition) }
+      }
+    }
+
+    expect assembly.parse(assembly.print(program)).program == program
+    expect verifier.verify(pass.run(source, is_faulty: false)) succeeds
+    if rng.choice(cuts.sites(source, kind)) is some(site) {
+      expect verifier.verify(cuts.apply(source, kind, [site])) succeeds
+    }
+  }
+}

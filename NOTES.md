@@ -11,7 +11,7 @@
 3. A candidate is only accepted if it's smaller, so I never get back more than I gave.
 4. If I'm told that the example is minimal, no single cut makes it smaller and keeps the error.
 5. No candidate is tested twice, and no more are tested than my budget allows.
-6. The file that I name as the input is never changed, and a program means the same after it's written and read back.
+6. The file that I give as the input is never changed, and a program means the same after it's written and read back.
 
 ## Other rules
 - The first run of the pass, on the input, isn't charged to the budget. Nor is a candidate that was rejected before.
@@ -19,7 +19,7 @@
 - Names and comments aren't kept. Functions, blocks and values are numbered in order.
 - A count of instructions includes each function's and block's header, and each parameter.
 - No function is special, so any can be dropped, and an empty program is well formed.
-- `-o` may not name the input file, even by a link. Standard input isn't compared with it.
+- The output may not be the input file, even by a link or a redirection, as in `- -o f < f` or `f >> f`.
 - An input file has to be under 4 GiB, since positions have 32 bits.
 - The same input, pass and budget always give the same example.
 - Nothing is written if a run is interrupted, and rejected candidates aren't remembered from one run to the next.

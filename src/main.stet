@@ -64,6 +64,13 @@ const verdict_code: u8 = 1
 const trouble_code: u8 = 2
 const out_of_budget_code: u8 = 3
 
+// Only `save` writes a file, and only to an output that was compared with the input.
+claim never uses files except [files.read, save]
+
+claim before save(_, out, _) {
+  every load(file) returned _ { refuse_overwriting(file, out) returned _ }
+}
+
 fn load(file: cli.FileOrDash) -> Verified {
   // Positions have 32 bits, and every instruction and operand takes at least a byte.
   contents = io.reader_or_stdin(file.path()).read_all(max_bytes: u32.max_value())
@@ -98,8 +105,15 @@ fn save(verified: Verified, out: cli.File?, is_binary: Bool) {
   io.save_or_print(out?.path(), add => add(bytes))
 }
 
+// The shell may have redirected either stream to the file that the other side uses.
 fn refuse_overwriting(file: cli.FileOrDash, out: cli.File?) {
-  if file.path() is some(input) and out is some(output) and io.is_same_file(input, output.path()) {
+  input: Path = file.path() else "/dev/stdin"
+  output: Path = out?.path() else "/dev/stdout"
+  if not io.is_same_file(input, output) { return }
+
+  // A terminal or a socket can be both streams, and loses nothing by it.
+  are_both_named = file.path() is not none and out is not none
+  if are_both_named or io.stat(input)?.kind == :file {
     fail Trouble { message: "the output would overwrite the input" }
   }
 }

@@ -9,11 +9,29 @@ set -eu
 "$PROGRAM" reduce - --pass cse < big > tiny
 "$PROGRAM" reduce tiny --pass cse | diff tiny -
 
-# A link to the input is no way to overwrite it.
+# Usage: refuses ARGUMENTS. The input, big, has to be left as it was.
+refuses() {
+  code=0
+  "$PROGRAM" "$@" 2> err || code=$?
+  [ "$code" = 2 ]
+  grep -q 'would overwrite the input' err
+  cmp before big >&2
+}
+
+# Neither a link nor a redirection is a way to write over the input.
 cp big before
 ln -s big link
-code=0
-"$PROGRAM" reduce big --pass cse -o link 2> err || code=$?
-[ "$code" = 2 ]
-grep -q 'would overwrite the input' err
-diff before big
+ln big twin
+for command in 'reduce --pass cse' 'convert --binary'; do
+  refuses $command big -o link
+  refuses $command big -o twin
+  refuses $command - -o big < big
+  refuses $command - -o link < big
+  refuses $command - -o big <> big
+  refuses $command big >> big
+  refuses $command - < big >> big
+done
+
+# Other redirections still work, even if both streams are one device, as they are at a terminal.
+"$PROGRAM" reduce - --pass cse -o tiny < big
+"$PROGRAM" convert - < /dev/null > /dev/null

@@ -8,6 +8,7 @@ import ./cuts { Kind }
 import ./generator
 import ./passes { Pass }
 import ./search { Search, Trial }
+import ./size
 import ./verifier { Verified }
 
 // Shrinks a bytecode program that makes an optimization pass fail.
@@ -119,16 +120,39 @@ fn refuse_overwriting(file: cli.FileOrDash, out: cli.File?) {
 }
 
 fn reduce(file: cli.FileOrDash, options: Reduce) -> u8 {
-  // What's written fails just as what was read does, and is no longer.
+  // What's written fails just as what was read does, and is no larger.
   claim before save(example, _, _) {
-    any load(_) returned original {
-      options.pass.error_on(example) is not none
+    any load(loaded) returned original {
+      identical(loaded, file)
+        and options.pass.error_on(example) is not none
         and options.pass.error_on(example) == options.pass.error_on(original)
-        and example.program.code.size <= original.program.code.size
+        and not size.of(original.program).is_below(size.of(example.program))
+    }
+  }
+
+  // It's what the search ended with, and so is minimal if the search said so.
+  claim Search.reduce.calls.size <= 1
+  claim before save(example, _, _) {
+    any Search.reduce(search, _) returned ending {
+      identical(search.best, example)
+        and search.pass == options.pass
+        and (ending is :out_of_budget or search.is_minimal())
     }
   }
 
   claim if succeeds and result == 0 { save returned _ and Search.reduce returned :minimal }
+
+  // The pass's first run, on the input, isn't charged to the budget.
+  claim if succeeds { Pass.error_on.calls.size <= options.budget + 1 }
+  claim if fails { Pass.error_on.calls.size <= options.budget + 1 }
+  claim if succeeds and result == out_of_budget_code {
+    save returned _ and Pass.error_on.calls.size == options.budget + 1
+  }
+
+  // It only gives up if the pass doesn't fail.
+  claim if succeeds and result != 0 and result != out_of_budget_code {
+    result == verdict_code and any load(_) returned input { options.pass.error_on(input) is none }
+  }
 
   refuse_overwriting(file, options.out)
   input = load(file)
@@ -209,6 +233,21 @@ fn dispatch(command: Command) -> u8 {
 }
 
 fn main() -> u8 {
+  // The command is one call of `reduce`, with the user's options, and exits with its code.
+  claim reduce.calls.size <= 1
+  claim after cli.read<Whittle>(_, _, _, _, _) returned asked {
+    asked.command is not :reduce(_, _) or reduce called
+  }
+
+  claim before reduce(file, options) {
+    any cli.read<Whittle>(_, _, _, _, _) returned asked {
+      identical(asked.command, :reduce(file, options))
+    }
+  }
+
+  claim every reduce(_, _) returned code { result == code }
+  claim every reduce(_, _) failed _ { result == trouble_code }
+
   options = cli.read<Whittle>("whittle") catch e { return cli.report(e) }
   dispatch(options.command) catch e {
     match e {

@@ -66,11 +66,16 @@ spec fn Search.rules_out_each(self, kind: Kind) -> Bool {
   }
 }
 
+pub spec fn Search.is_minimal(self) -> Bool {
+  every kind: Kind { @rules_out_each(kind) }
+}
+
 type OutOfBudget {}
 
 // Returns none if the pass doesn't fail on the input. This run isn't charged to the budget.
 pub fn Search.start(take input: Verified, pass: Pass, budget: Size) -> Search? {
   claim (result is none) == (pass.error_on(old input) is none)
+  claim Pass.error_on.calls.size == 1
   claim if result is some(search) {
     identical(search.best, old input)
       and search.pass == pass
@@ -86,12 +91,10 @@ pub fn Search.start(take input: Verified, pass: Pass, budget: Size) -> Search? {
 // Shrinks `best` as far as it can, and tells `observe` of each test.
 pub fn Search.reduce(edit self, observe: fn(Trial)) -> Ending {
   claim @follows(old self)
-  claim @best.program.code.size <= (old self).best.program.code.size
+  claim not size.of((old self).best.program).is_below(size.of(@best.program))
   claim Pass.error_on.calls.size == @tests - old @tests
   claim if result is :out_of_budget { @tests == @budget }
-  claim if result is :minimal {
-    every kind: Kind { @rules_out_each(kind) }
-  }
+  claim if result is :minimal { @is_minimal() }
 
   {
     // A cut of an operand removes nothing, so it waits until the program is small and tests are

@@ -8,8 +8,12 @@ pub data ProgramSize {
   constant_length: Size,
 }
 
+pub spec fn is_reference(operand: Operand) -> Bool { operand is not :int(_) | :bool(_) }
+
 pub fn of(program: Program) -> ProgramSize {
   claim result.instructions == program.code.size and result.operands == program.operands.size
+  claim result.references == program.operands.count(is_reference)
+  claim result.constant_length == program.operands.sum(operand => Int(length_of(operand)))
 
   var references = 0, constant_length = 0
   for operand in program.operands {

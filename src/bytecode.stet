@@ -49,6 +49,15 @@ pub type Program {
   pub readonly code: List<Instruction> = [],
   pub readonly operands: List<Operand> = [],
 }
+  // The instructions share out the operands in order, so each operand belongs to exactly one.
+  claim every at, instruction in @code {
+    operands_before(@code, at) == instruction.start <= instruction.end <= @operands.size
+  }
+  claim operands_before(@code, @code.size) == @operands.size
+
+pub spec fn operands_before(code: [Instruction], at: Int) -> Int {
+  if 0 < at <= code.size { code[at - 1].end } else { 0 }
+}
 
 pub fn Program.new() -> Program { Program {} }
 

@@ -73,8 +73,7 @@ claim before save(_, out, _) {
 }
 
 fn load(file: cli.FileOrDash) -> Verified {
-  // Positions have 32 bits, and every instruction and operand takes at least a byte.
-  contents = io.reader_or_stdin(file.path()).read_all(max_bytes: u32.max_value())
+  contents = io.reader_or_stdin(file.path()).read_all(binary.max_bytes)
   name = file.text()
   if binary.is_binary(contents) { load_binary(name, contents) } else { load_text(name, contents) }
 }

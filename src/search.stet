@@ -119,8 +119,14 @@ fn Search.cut_in_batches(edit self, kinds: [Kind], observe: fn(Trial)) fails Out
 
   var parts = 1
   while kinds.any(kind => cuts.sites(@best, kind).size > parts) {
+    invariant @follows(old self)
+
     for kind in kinds {
+      invariant @follows(old self)
+
       loop {
+        invariant @follows(old self)
+
         before = @best_size.instructions
         _ = @sweep(kind, parts, observe)
         if @best_size.instructions >= before - before / 8 { break }

@@ -2,6 +2,8 @@
 //
 // This is Lengauer and Tarjan's algorithm, with loops in place of recursion. The simpler iterative
 // one takes quadratic time on a long chain of tests that all leave by one block, which is common.
+// Its steps aren't proved. Instead, each tree goes through a linear check, which is.
+part dominators_check
 
 pub type Node = u32
 pub data Edge { from: Node, to: Node }
@@ -17,15 +19,60 @@ pub type Tree {
   spans: List<Span>,
 }
 
-pub fn Tree.is_reachable(self, node: Node) -> Bool { @spans[node].size > 0 }
+pub fn Tree.is_reachable(self, node: Node) -> Bool {
+  claim result == @has(node)
+
+  @spans[node].size > 0
+}
 
 // How many nodes this one dominates, counting itself.
 pub fn Tree.weight(self, node: Node) -> Int { @spans[node].size }
 
 // A node dominates itself. This is false if either node can't be reached.
 pub fn Tree.dominates(self, above: Node, below: Node) -> Bool {
+  claim result == @covers(above, below)
+
   Span { first, size } = @spans[above]
   @is_reachable(below) and first <= @spans[below].first < first + size
+}
+
+pub spec fn Tree.has(self, node: Int) -> Bool { 0 <= node < @spans.size and @spans[node].size > 0 }
+
+pub spec fn Tree.place(self, node: Int) -> Int {
+  if @has(node) { @spans[node].first } else { 0 }
+}
+
+pub spec fn Tree.covers(self, above: Int, below: Int) -> Bool {
+  @has(above)
+    and @has(below)
+    and @place(above) <= @place(below) < @place(above) + @spans[above].size
+}
+
+// Nothing else is above the root, and an edge can only come under a node by leading to that node.
+// So every path from the root to a node goes through all that are above it.
+pub spec fn Tree.has_no_shortcut(self, edges: [Edge], root: Node) -> Bool {
+  @has(root)
+    and (every above: Node { above == root or not @covers(above, root) })
+    and every edge in edges { @is_respected_by(edge) }
+}
+
+pub spec fn Tree.is_respected_by(self, edge: Edge) -> Bool {
+  if @has(edge.from) {
+    @has(edge.to) and every above: Node {
+      if above != edge.to and @covers(above, edge.to) { @covers(above, edge.from) }
+    }
+  }
+}
+
+// An edge leads to each node from an earlier one, so there's a path to it from the root.
+pub spec fn Tree.is_connected(self, edges: [Edge], root: Node) -> Bool {
+  every node: Node {
+    if @has(node) and node != root {
+      any edge in edges {
+        edge.to == node and @has(edge.from) and @place(edge.from) < @place(node)
+      }
+    }
+  }
 }
 
 // A linked list of edges for each node.
@@ -42,6 +89,14 @@ fn Links.new(node_count: Int, edges: [Edge], owner: fn(Edge) -> Node) -> Links {
 data Visit { node: Node, parent: u32, semidominator: u32, dominator: u32 = 0 }
 
 pub fn Tree.new(node_count: Int, edges: [Edge], root: Node) -> Tree {
+  claim result.has_no_shortcut(edges, root) and result.is_connected(edges, root)
+
+  tree = propose(node_count, edges, root)
+  if not tree.fits(edges, root) { panic("the dominators don't fit the graph") }
+  tree
+}
+
+fn propose(node_count: Int, edges: [Edge], root: Node) -> Tree {
   var ranks = List.filled(node_count, nowhere)
   var visits = search(edges, root, edit ranks)
   find_dominators(edges, ranks, edit visits)

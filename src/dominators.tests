@@ -51,3 +51,12 @@ test "a long chain whose links all lead to one exit" {
   tree = Tree.new(exit + 1, edges, 0)
   expect tree.dominates(1, exit - 1) and not tree.dominates(1, exit)
 }
+
+test "the check refuses the tree of another graph, if that would mislead" {
+  chain = [Edge { from: 0, to: 1 }, Edge { from: 1, to: 2 }]
+  tree = Tree.new(4, chain, 0)
+  expect tree.fits(chain + [Edge { from: 2, to: 1 }, Edge { from: 3, to: 2 }], 0)
+  expect not tree.fits(chain + [Edge { from: 0, to: 2 }], 0)  // This goes around node 1,
+  expect not tree.fits(chain + [Edge { from: 2, to: 3 }], 0)  // this reaches a new node,
+  expect not tree.fits(chain[..1], 0)                         // and this leaves node 2 cut off.
+}

@@ -82,6 +82,11 @@ pub fn Program.set_operand(edit self, index: Int, operand: Operand) { @operands[
 
 pub fn Program.operands_of(self, at: Int) -> [Operand] { @operands[@code[at].start..@code[at].end] }
 
+// The same for claims, which need an answer at any position.
+pub spec fn Program.operands_at(self, at: Int) -> [Operand] {
+  if 0 <= at < @code.size { @operands[@code[at].start..@code[at].end] } else { [] }
+}
+
 pub fn Program.parameter_count(self, header: Int) -> Int {
   var end = header + 1
   while end < @code.size and @code[end].op is :param { end += 1 }

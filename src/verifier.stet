@@ -1,6 +1,7 @@
 // Decides whether a program is well formed, and keeps what it learned about its control flow.
-import ./bytecode { Op, Operand, Position, Program, Type }
+import ./bytecode { Instruction, Op, Operand, Position, Program, Type }
 import ./dominators { Edge, Tree }
+import ./well_formed { function_of, is_well_formed }
 
 pub table Problem  | message: Str {
   outside_function | "isn't in a function"
@@ -26,7 +27,6 @@ pub type BlockId = u32
 // `incoming` counts the edges that lead to the block.
 pub data Block { header: Position, terminator: Position, function: Position, incoming: u32 = 0 }
 
-// Only `verify` makes one, and nothing can change it, so its program is always well formed.
 pub type Verified {
   pub readonly program: Program,
   pub readonly blocks: List<Block>,
@@ -34,15 +34,25 @@ pub type Verified {
   pub readonly dominators: Tree,
   block_ids: List<BlockId>,
 }
+  // The passes and the cuts take only a Verified, so they never see a program that's ill formed.
+  claim is_well_formed(@program)
+
+// A program whose blocks have been found and linked, but whose instructions aren't checked yet.
+type Linked { program: Program, blocks: List<Block>, dominators: Tree, block_ids: List<BlockId> }
 
 pub fn verify(take program: Program) -> Verified fails Defect {
   claim if succeeds { result.program == old program }
 
   var (blocks, block_ids) = find_blocks(program)
   dominators = link_blocks(program, block_ids, edit blocks)
-  verified = Verified { program, blocks, dominators, block_ids }
-  verified.check_blocks()
-  verified
+  var linked = Linked { program, blocks, dominators, block_ids }
+  linked.check_blocks()
+  Verified {
+    program: take linked.program,
+    blocks: take linked.blocks,
+    dominators: take linked.dominators,
+    block_ids: take linked.block_ids,
+  }
 }
 
 pub fn Verified.block_id(self, at: Int) -> BlockId { @block_ids[at] }
@@ -54,8 +64,39 @@ pub fn Verified.dominance_order(self) -> [BlockId] { @dominators.order[1..] }
 
 // Whether `definition` runs before `use` on every path to it.
 pub fn Verified.precedes(self, definition: Int, use: Int) -> Bool {
-  (above, below) = (@block_ids[definition], @block_ids[use])
-  if above == below { definition < use } else { @dominators.dominates(above, below) }
+  precedes(@block_ids, @dominators, definition, use)
+}
+
+fn precedes(block_ids: [BlockId], dominators: Tree, definition: Int, use: Int) -> Bool {
+  (above, below) = (block_ids[definition], block_ids[use])
+  if above == below { definition < use } else { dominators.dominates(above, below) }
+}
+
+// The blocks cover the code in order, and each instruction has its own block's id.
+pub spec fn is_layout(code: [Instruction], blocks: [Block], block_ids: [BlockId]) -> Bool {
+  block_ids.size == code.size
+    and covered(blocks, blocks.size) == code.size
+    and (every id, block in blocks {
+      block.header == covered(blocks, id) and is_block(code, block_ids, id, block)
+    })
+    and every at, id in block_ids {
+      id < blocks.size and blocks[id].header <= at <= blocks[id].terminator
+    }
+}
+
+// How many instructions the first blocks have.
+pub spec fn covered(blocks: [Block], count: Int) -> Int {
+  if 0 < count <= blocks.size { blocks[count - 1].terminator + 1 } else { 0 }
+}
+
+pub spec fn is_block(code: [Instruction], block_ids: [BlockId], id: Int, block: Block) -> Bool {
+  block.header < block.terminator < code.size <= block_ids.size
+    and every at in block.header..block.terminator + 1 {
+      block_ids[at] == id
+        and (code[at].op.role is :header) == (at == block.header)
+        and (code[at].op.role is :terminator) == (at == block.terminator)
+        and function_of(code, at) == block.function
+    }
 }
 
 fn defect(program: Program, at: Int, problem: Problem) -> Defect {
@@ -63,9 +104,40 @@ fn defect(program: Program, at: Int, problem: Problem) -> Defect {
 }
 
 fn find_blocks(program: Program) -> (List<Block>, List<BlockId>) {
+  claim if succeeds {
+    well_formed.is_in_blocks(program.code) and is_layout(program.code, result.0, result.1)
+  }
+
+  spec code = program.code
   var blocks = List<Block>(), block_ids = List.filled(program.code.size, u32(0))
   var function = u32(0), header = u32(0), previous = bytecode.Role.terminator
   for at, instruction in program.code {
+    spec open = covered(blocks, blocks.size)
+
+    invariant block_ids.size == code.size and open <= at
+    invariant previous == if at == 0 { bytecode.Role.terminator } else { code[at - 1].op.role }
+    invariant at == 0 or (code[0].op is :func and function == function_of(code, at - 1))
+    invariant every i in 1..at { well_formed.may_follow(code[i - 1].op, code[i].op) }
+    invariant every id, block in blocks {
+      block.header == covered(blocks, id)
+        and block.terminator < open
+        and is_block(code, block_ids, id, block)
+    }
+
+    invariant every i in 0..open {
+      block_ids[i] < blocks.size
+        and blocks[block_ids[i]].header <= i <= blocks[block_ids[i]].terminator
+    }
+
+    // The block that has been started, if there's one.
+    invariant if previous is :terminator { open == at } else { header == open < at }
+    invariant every i in open..at {
+      block_ids[i] == blocks.size
+        and (code[i].op.role is :header) == (i == header)
+        and code[i].op.role is not :terminator
+        and function_of(code, i) == function
+    }
+
     role = instruction.op.role
     if at == 0 and instruction.op is not :func { fail defect(program, at, :outside_function) }
     if role is :header {
@@ -89,12 +161,32 @@ fn find_blocks(program: Program) -> (List<Block>, List<BlockId>) {
 
 // Checks where each terminator leads, counts the edges into each block, and finds the dominators.
 fn link_blocks(program: Program, block_ids: [BlockId], edit blocks: [Block]) -> Tree {
+  proved require is_layout(program.code, blocks, block_ids)
+  claim if succeeds { is_layout(program.code, blocks, block_ids) }
+  claim if succeeds {
+    every at in 0..program.code.size { well_formed.stays_in_function(program, at) }
+  }
+
   root = u32(blocks.size)
   var edges = List<Edge>()
   for from in u32(0)..root {
+    invariant has_same_bounds(blocks, old blocks)
+    invariant every id in 0..from {
+      well_formed.stays_in_function(program, blocks[id].terminator)
+    }
+
     Block { header, terminator, function, .. } = blocks[from]
     if header == function { edges.push(Edge { from: root, to: from }) }
-    for operand in program.operands_of(terminator) {
+    for index, operand in program.operands_of(terminator) {
+      invariant has_same_bounds(blocks, old blocks)
+      invariant every earlier in program.operands_at(terminator)[..index] {
+        if earlier is :target(goal) {
+          goal < program.code.size
+            and program.code[goal].op is :block
+            and function_of(program.code, goal) == function
+        }
+      }
+
       :target(target) = operand else continue
       if program.code.get(target)?.op != :block or blocks[block_ids[target]].function != function {
         fail defect(program, terminator, :bad_target)
@@ -108,7 +200,19 @@ fn link_blocks(program: Program, block_ids: [BlockId], edit blocks: [Block]) -> 
   Tree.new(blocks.size + 1, edges, root)
 }
 
-fn Verified.check_blocks(self) {
+spec fn has_same_bounds(blocks: [Block], earlier: [Block]) -> Bool {
+  blocks.size == earlier.size
+    and every id, block in blocks { block == Block { ..earlier[id], incoming: block.incoming } }
+}
+
+fn Linked.function_at(self, at: Int) -> Position { @blocks[@block_ids[at]].function }
+
+fn Linked.check_blocks(self) {
+  proved require is_layout(@program.code, @blocks, @block_ids)
+  claim if succeeds {
+    every at in 0..@program.code.size { well_formed.is_typed(@program, at) }
+  }
+
   for id, block in @blocks {
     if not @dominators.is_reachable(u32(id)) { fail defect(@program, block.header, :unreachable) }
   }
@@ -118,7 +222,10 @@ fn Verified.check_blocks(self) {
   }
 }
 
-fn Verified.check_instruction(self, at: Int) fails Problem {
+fn Linked.check_instruction(self, at: Int) fails Problem {
+  proved require is_layout(@program.code, @blocks, @block_ids) and 0 <= at < @program.code.size
+  claim if succeeds { well_formed.is_typed(@program, at) }
+
   yields = @program.code[at].yields
   operands = @program.operands_of(at)
   op = @program.code[at].op
@@ -132,7 +239,7 @@ fn Verified.check_instruction(self, at: Int) fails Problem {
     :invert => @check_inputs(at, operands, [:bool])
     :select => @check_inputs(at, operands, [:bool, yields, yields])
     :print => @check_inputs(at, operands, [:int])
-    :ret => @check_inputs(at, operands, [@program.code[@block_at(at).function].yields])
+    :ret => @check_inputs(at, operands, [@program.code[@function_at(at)].yields])
     :jump => @check_transfer(at, operands)
     :call => {
       [:target(callee), ..] = operands else fail :bad_target
@@ -158,13 +265,17 @@ fn may_yield(op: Op, yields: Type) -> Bool {
   }
 }
 
-fn Verified.check_inputs(self, at: Int, inputs: [Operand], types: [Type]) fails Problem {
+fn Linked.check_inputs(self, at: Int, inputs: [Operand], types: [Type]) fails Problem {
+  claim if succeeds { well_formed.have_types(@program.code, inputs, types) }
+
   if inputs.size != types.size { fail :operand_count }
   for index, input in inputs { @check_input(at, input, types[index]) }
 }
 
 // Checks a target's arguments against its parameters.
-fn Verified.check_transfer(self, at: Int, operands: [Operand]) fails Problem {
+fn Linked.check_transfer(self, at: Int, operands: [Operand]) fails Problem {
+  claim if succeeds { well_formed.is_transfer(@program.code, operands) }
+
   [:target(header), ..] = operands else fail :bad_target
   if operands.size - 1 != @program.parameter_count(header) { fail :operand_count }
   for index in 1..operands.size {
@@ -172,12 +283,14 @@ fn Verified.check_transfer(self, at: Int, operands: [Operand]) fails Problem {
   }
 }
 
-fn Verified.check_input(self, at: Int, input: Operand, wanted: Type) fails Problem {
+fn Linked.check_input(self, at: Int, input: Operand, wanted: Type) fails Problem {
+  claim if succeeds { well_formed.has_type(@program.code, input, wanted) }
+
   if input is :target(_) { fail :bad_target }
   if input is :value(source) {
     if source >= @program.code.size or not @program.code[source].has_value() { fail :missing_value }
-    if not @precedes(source, at) {
-      is_local = @block_at(source).function == @block_at(at).function
+    if not precedes(@block_ids, @dominators, source, at) {
+      is_local = @function_at(source) == @function_at(at)
       fail if is_local { Problem.undominated } else { Problem.foreign_value }
     }
   }

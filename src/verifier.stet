@@ -1,7 +1,9 @@
 // Decides whether a program is well formed, and keeps what it learned about its control flow.
+part proofs/verifier
+
 import ./bytecode { Instruction, Op, Operand, Position, Program, Type }
 import ./dominators { Edge, Tree }
-import ./well_formed { function_of, is_well_formed }
+import ./well_formed { Path, function_of, is_well_formed, leads_to }
 
 pub table Problem  | message: Str {
   outside_function | "isn't in a function"
@@ -47,6 +49,7 @@ pub fn verify(take program: Program) -> Verified fails Defect {
   dominators = link_blocks(program, block_ids, edit blocks)
   var linked = Linked { program, blocks, dominators, block_ids }
   linked.check_blocks()
+  proof checks_are_enough(linked)
   Verified {
     program: take linked.program,
     blocks: take linked.blocks,
@@ -161,8 +164,12 @@ fn find_blocks(program: Program) -> (List<Block>, List<BlockId>) {
 
 // Checks where each terminator leads, counts the edges into each block, and finds the dominators.
 fn link_blocks(program: Program, block_ids: [BlockId], edit blocks: [Block]) -> Tree {
-  proved require is_layout(program.code, blocks, block_ids)
-  claim if succeeds { is_layout(program.code, blocks, block_ids) }
+  proved require well_formed.is_in_blocks(program.code)
+    and is_layout(program.code, blocks, block_ids)
+  claim if succeeds {
+    is_layout(program.code, blocks, block_ids) and is_tree_of(program, blocks, block_ids, result)
+  }
+
   claim if succeeds {
     every at in 0..program.code.size { well_formed.stays_in_function(program, at) }
   }
@@ -175,15 +182,22 @@ fn link_blocks(program: Program, block_ids: [BlockId], edit blocks: [Block]) -> 
       well_formed.stays_in_function(program, blocks[id].terminator)
     }
 
+    invariant every edge in edges { is_edge(program, old blocks, edge) }
+    invariant every id in 0..from { has_edges_of(program, old blocks, block_ids, id, edges) }
+
     Block { header, terminator, function, .. } = blocks[from]
     if header == function { edges.push(Edge { from: root, to: from }) }
     for index, operand in program.operands_of(terminator) {
       invariant has_same_bounds(blocks, old blocks)
+      invariant every edge in edges { is_edge(program, old blocks, edge) }
+      invariant every id in 0..from { has_edges_of(program, old blocks, block_ids, id, edges) }
+      invariant header != function or edges.has(Edge { from: root, to: from })
       invariant every earlier in program.operands_at(terminator)[..index] {
         if earlier is :target(goal) {
           goal < program.code.size
             and program.code[goal].op is :block
             and function_of(program.code, goal) == function
+            and edges.has(Edge { from, to: block_ids[goal] })
         }
       }
 
@@ -200,15 +214,18 @@ fn link_blocks(program: Program, block_ids: [BlockId], edit blocks: [Block]) -> 
   Tree.new(blocks.size + 1, edges, root)
 }
 
-spec fn has_same_bounds(blocks: [Block], earlier: [Block]) -> Bool {
-  blocks.size == earlier.size
-    and every id, block in blocks { block == Block { ..earlier[id], incoming: block.incoming } }
-}
-
 fn Linked.function_at(self, at: Int) -> Position { @blocks[@block_ids[at]].function }
 
 fn Linked.check_blocks(self) {
   proved require is_layout(@program.code, @blocks, @block_ids)
+  claim if succeeds {
+    every id in 0..@blocks.size { @dominators.has(id) }
+  }
+
+  claim if succeeds {
+    every at in 0..@program.code.size { @come_before(@program.operands_at(at), at) }
+  }
+
   claim if succeeds {
     every at in 0..@program.code.size { well_formed.is_typed(@program, at) }
   }
@@ -224,7 +241,9 @@ fn Linked.check_blocks(self) {
 
 fn Linked.check_instruction(self, at: Int) fails Problem {
   proved require is_layout(@program.code, @blocks, @block_ids) and 0 <= at < @program.code.size
-  claim if succeeds { well_formed.is_typed(@program, at) }
+  claim if succeeds {
+    well_formed.is_typed(@program, at) and @come_before(@program.operands_at(at), at)
+  }
 
   yields = @program.code[at].yields
   operands = @program.operands_of(at)
@@ -266,7 +285,9 @@ fn may_yield(op: Op, yields: Type) -> Bool {
 }
 
 fn Linked.check_inputs(self, at: Int, inputs: [Operand], types: [Type]) fails Problem {
-  claim if succeeds { well_formed.have_types(@program.code, inputs, types) }
+  claim if succeeds {
+    well_formed.have_types(@program.code, inputs, types) and @come_before(inputs, at)
+  }
 
   if inputs.size != types.size { fail :operand_count }
   for index, input in inputs { @check_input(at, input, types[index]) }
@@ -274,7 +295,9 @@ fn Linked.check_inputs(self, at: Int, inputs: [Operand], types: [Type]) fails Pr
 
 // Checks a target's arguments against its parameters.
 fn Linked.check_transfer(self, at: Int, operands: [Operand]) fails Problem {
-  claim if succeeds { well_formed.is_transfer(@program.code, operands) }
+  claim if succeeds {
+    well_formed.is_transfer(@program.code, operands) and @come_before(operands, at)
+  }
 
   [:target(header), ..] = operands else fail :bad_target
   if operands.size - 1 != @program.parameter_count(header) { fail :operand_count }
@@ -285,6 +308,7 @@ fn Linked.check_transfer(self, at: Int, operands: [Operand]) fails Problem {
 
 fn Linked.check_input(self, at: Int, input: Operand, wanted: Type) fails Problem {
   claim if succeeds { well_formed.has_type(@program.code, input, wanted) }
+  claim if succeeds and input is :value(source) { @is_above(source, at) }
 
   if input is :target(_) { fail :bad_target }
   if input is :value(source) {

@@ -6,7 +6,10 @@ pub spec fn is_well_formed(program: Program) -> Bool {
   opaque
 
   is_in_blocks(program.code) and every at in 0..program.code.size {
-    is_typed(program, at) and stays_in_function(program, at)
+    is_typed(program, at)
+      and stays_in_function(program, at)
+      and is_reached(program, at)
+      and uses_defined_values(program, at)
   }
 }
 
@@ -39,6 +42,23 @@ pub spec fn function_of(code: [Instruction], at: Int) -> Int {
   }
 }
 
+pub spec fn stays_in_function(program: Program, at: Int) -> Bool {
+  if 0 <= at < program.code.size and program.code[at].op.role is :terminator {
+    every operand in program.operands_at(at) {
+      if operand is :target(header) {
+        header < program.code.size
+          and program.code[header].op is :block
+          and function_of(program.code, header) == function_of(program.code, at)
+      }
+    }
+  }
+}
+
+// ## Paths
+
+// The positions of some instructions, in the order that they're run.
+pub spec data Path { steps: List<Int> }
+
 // Whether `to` can run straight after `from`, in the same call.
 pub spec fn leads_to(program: Program, from: Int, to: Int) -> Bool {
   0 <= from < program.code.size
@@ -49,15 +69,29 @@ pub spec fn leads_to(program: Program, from: Int, to: Int) -> Bool {
     }
 }
 
-pub spec fn stays_in_function(program: Program, at: Int) -> Bool {
-  if 0 <= at < program.code.size and program.code[at].op.role is :terminator {
-    every operand in program.operands_at(at) {
-      if operand is :target(header) {
-        header < program.code.size
-          and program.code[header].op is :block
-          and function_of(program.code, header) == function_of(program.code, at)
-      }
-    }
+// The path goes from the start of a function to this instruction.
+pub spec fn is_path_to(program: Program, path: Path, at: Int) -> Bool {
+  steps = path.steps
+  steps.size > 0
+    and 0 <= steps[0] < program.code.size
+    and program.code[steps[0]].op is :func
+    and steps[steps.size - 1] == at
+    and every i in 1..steps.size { leads_to(program, steps[i - 1], steps[i]) }
+}
+
+pub spec fn is_reached(program: Program, at: Int) -> Bool {
+  any path: Path { is_path_to(program, path, at) }
+}
+
+pub spec fn always_runs_before(program: Program, definition: Int, use: Int) -> Bool {
+  every path: Path {
+    if is_path_to(program, path, use) { path.steps[..path.steps.size - 1].has(definition) }
+  }
+}
+
+pub spec fn uses_defined_values(program: Program, at: Int) -> Bool {
+  every operand in program.operands_at(at) {
+    if operand is :value(source) { always_runs_before(program, source, at) }
   }
 }
 

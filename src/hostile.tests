@@ -7,6 +7,7 @@ import ./bytecode { Op, Operand, Program, Type }
 import ./cuts { Kind }
 import ./generator
 import ./passes { Pass }
+import ./plain
 import ./verifier
 
 // Changes, drops or adds one operand, or changes one instruction's opcode or type.
@@ -39,30 +40,6 @@ fn mutated(program: Program, edit rng: Rng) -> Program {
   out
 }
 
-// Walks every path from every function's start, an instruction at a time, stopping at `definition`.
-fn is_reached_without(program: Program, use: Int, definition: Int) -> Bool {
-  var pending = List<Int>(), seen = Set<Int>()
-  for at, instruction in program.code {
-    if instruction.op is :func { pending.push(at) }
-  }
-
-  while pending.pop() is some(at) {
-    if at == use { return true }
-    if at == definition or seen.has(at) { continue }
-    seen.add(at)
-    if program.code[at].op.role is not :terminator {
-      pending.push(at + 1)
-      continue
-    }
-
-    for operand in program.operands_of(at) {
-      if operand is :target(header) { pending.push(header) }
-    }
-  }
-
-  false
-}
-
 test "what the verifier accepts can be run, printed, cut and optimized" (
   seed: u64,
   kind: Kind,
@@ -76,7 +53,9 @@ test "what the verifier accepts can be run, printed, cut and optimized" (
     source = verifier.verify(program) catch _ { continue }
     for at in 0..program.code.size {
       for operand in program.operands_of(at) {
-        if operand is :value(definition) { expect not is_reached_without(program, at, definition) }
+        if operand is :value(definition) {
+          expect not plain.is_reached_without(program, at, definition)
+        }
       }
     }
 
@@ -84,6 +63,22 @@ test "what the verifier accepts can be run, printed, cut and optimized" (
     expect verifier.verify(pass.run(source, is_faulty: false)) succeeds
     if rng.choice(cuts.sites(source, kind)) is some(site) {
       expect verifier.verify(cuts.apply(source, kind, [site])) succeeds
+    }
+  }
+}
+
+test "the verifier accepts exactly the programs that are well formed" (seed: u64) {
+  set_time_limit(120s)
+  var rng = random.new(seed), program = generator.generate(seed, 2, 4).program
+  expect plain.is_well_formed(program)
+
+  // Changes that are accepted add up, and so lead to programs that the generator never writes.
+  for _ in 0..30 {
+    changed = mutated(program, edit rng)
+    if plain.is_well_formed(changed) {
+      program = verifier.verify(changed).program
+    } else {
+      expect verifier.verify(changed) fails verifier.Defect { .. }
     }
   }
 }

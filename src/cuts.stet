@@ -5,6 +5,7 @@ import ./constants
 import ./patch { Patch }
 import ./size
 import ./verifier { Verified }
+import ./well_formed { has_one_way_in }
 
 // Those that tend to remove the most come first. A site is the position of an instruction, or for
 // the last three, the index of an operand.
@@ -28,14 +29,69 @@ pub table Kind    | summary: Str {
 
 pub type Site = u32
 
+// Where each kind of cut is available.
+pub spec fn is_site(source: Verified, kind: Kind, at: Int) -> Bool {
+  opaque
+
+  program = source.program
+  if kind is :zero_operand | :one_operand | :halve_operand {
+    operand = program.operands.get(at) else return false
+    return match (kind, operand) {
+      (:zero_operand | :one_operand, :value(_)) => true
+      (:zero_operand, :bool(truth)) => truth
+      (:zero_operand | :halve_operand, :int(number)) => number != 0
+      (:one_operand, :int(number)) => number != 0 and number != 1
+      else => false
+    }
+  }
+
+  instruction = program.code.get(at) else return false
+  op = instruction.op
+  has_result = op is not :func | :block | :print | :jump | :branch | :ret
+  match kind {
+    :drop_function => op is :func
+    :keep_major_edge | :keep_minor_edge => op is :branch
+    :return_early => op is :jump | :branch
+    :zero_result => has_result or op is :print
+    :one_result => has_result
+    :known_result => constants.known_values(source).get(at) is some(some(_))
+    :merge_block => op is :jump
+      and program.operands_at(at) is [:target(goal), ..]
+      and has_one_way_in(program, goal)
+    :bypass_block => op is :block
+      and program.code.get(at + 1)?.op == :jump
+      and program.operands_at(at + 1) is [:target(goal), ..]
+      and goal != at
+      and (program.operands_at(at + 1).size == 1 or has_one_way_in(program, at))
+    :forward_first => has_result and can_forward(program, at, 0)
+    :forward_second => has_result and can_forward(program, at, 1)
+    :forward_third => has_result and can_forward(program, at, 2)
+    :zero_operand | :one_operand | :halve_operand => false
+  }
+}
+
+// The instruction has this input, of its result's type. A call's inputs come after its target.
+spec fn can_forward(program: Program, at: Int, input: Int) -> Bool {
+  program.code.get(at) is some(instruction)
+    and program.operands_at(at).get(input + Int(instruction.op is :call)) is some(operand)
+    and well_formed.has_type(program.code, operand, instruction.yields)
+}
+
 pub fn sites(source: Verified, kind: Kind) -> List<Site> {
+  // No site is left out.
+  claim every site: Site { result.has(site) == is_site(source, kind, site) }
+
   program = source.program
   code = program.code
   count = if kind.is_on_operands() { program.operands.size } else { code.size }
   known = if kind is :known_result { constants.known_values(source) } else { [] }
   var found = List<Site>()
   for at in 0..count {
-    is_site = match kind {
+    invariant every site: Site {
+      found.has(site) == (site < at and is_site(source, kind, site))
+    }
+
+    is_available = match kind {
       :drop_function => code[at].op is :func
       :keep_major_edge | :keep_minor_edge => code[at].op is :branch
       :return_early => code[at].op is :jump | :branch
@@ -49,7 +105,8 @@ pub fn sites(source: Verified, kind: Kind) -> List<Site> {
         simpler_operand(program, at, kind) is not none
     }
 
-    if is_site { found.push(u32(at)) }
+    prove is_available == is_site(source, kind, at) by { cases kind }
+    if is_available { found.push(u32(at)) }
   }
 
   found

@@ -3,7 +3,7 @@ part proofs/verifier
 
 import ./bytecode { Instruction, Op, Operand, Position, Program, Type }
 import ./dominators { Edge, Tree }
-import ./well_formed { Path, function_of, is_well_formed, leads_to }
+import ./well_formed { Path, edges_into, function_of, is_well_formed, leads_to }
 
 pub table Problem  | message: Str {
   outside_function | "isn't in a function"
@@ -38,6 +38,8 @@ pub type Verified {
 }
   // The passes and the cuts take only a Verified, so they never see a program that's ill formed.
   claim is_well_formed(@program)
+  claim is_layout(@program.code, @blocks, @block_ids)
+  claim counts_edges(@program, @blocks, @program.code.size)
 
 // A program whose blocks have been found and linked, but whose instructions aren't checked yet.
 type Linked { program: Program, blocks: List<Block>, dominators: Tree, block_ids: List<BlockId> }
@@ -87,6 +89,11 @@ pub spec fn is_layout(code: [Instruction], blocks: [Block], block_ids: [BlockId]
     }
 }
 
+// Each block has the count of the edges into it from the instructions before `end`.
+pub spec fn counts_edges(program: Program, blocks: [Block], end: Int) -> Bool {
+  every block in blocks { block.incoming == edges_into(program, block.header, end) }
+}
+
 // How many instructions the first blocks have.
 pub spec fn covered(blocks: [Block], count: Int) -> Int {
   if 0 < count <= blocks.size { blocks[count - 1].terminator + 1 } else { 0 }
@@ -108,7 +115,9 @@ fn defect(program: Program, at: Int, problem: Problem) -> Defect {
 
 fn find_blocks(program: Program) -> (List<Block>, List<BlockId>) {
   claim if succeeds {
-    well_formed.is_in_blocks(program.code) and is_layout(program.code, result.0, result.1)
+    well_formed.is_in_blocks(program.code)
+      and is_layout(program.code, result.0, result.1)
+      and counts_edges(program, result.0, 0)
   }
 
   spec code = program.code
@@ -120,6 +129,7 @@ fn find_blocks(program: Program) -> (List<Block>, List<BlockId>) {
     invariant block_ids.size == code.size and open <= at
     invariant previous == if at == 0 { bytecode.Role.terminator } else { code[at - 1].op.role }
     invariant at == 0 or (code[0].op is :func and function == function_of(code, at - 1))
+    invariant counts_edges(program, blocks, 0)
     invariant every i in 1..at { well_formed.may_follow(code[i - 1].op, code[i].op) }
     invariant every id, block in blocks {
       block.header == covered(blocks, id)
@@ -166,6 +176,8 @@ fn find_blocks(program: Program) -> (List<Block>, List<BlockId>) {
 fn link_blocks(program: Program, block_ids: [BlockId], edit blocks: [Block]) -> Tree {
   proved require well_formed.is_in_blocks(program.code)
     and is_layout(program.code, blocks, block_ids)
+    and counts_edges(program, blocks, 0)
+  claim if succeeds { counts_edges(program, blocks, program.code.size) }
   claim if succeeds {
     is_layout(program.code, blocks, block_ids) and is_tree_of(program, blocks, block_ids, result)
   }
@@ -178,6 +190,7 @@ fn link_blocks(program: Program, block_ids: [BlockId], edit blocks: [Block]) -> 
   var edges = List<Edge>()
   for from in u32(0)..root {
     invariant has_same_bounds(blocks, old blocks)
+    invariant counts_edges(program, blocks, covered(blocks, from))
     invariant every id in 0..from {
       well_formed.stays_in_function(program, blocks[id].terminator)
     }
@@ -186,11 +199,18 @@ fn link_blocks(program: Program, block_ids: [BlockId], edit blocks: [Block]) -> 
     invariant every id in 0..from { has_edges_of(program, old blocks, block_ids, id, edges) }
 
     Block { header, terminator, function, .. } = blocks[from]
+    proof body_has_no_edges(program, header, terminator)
     if header == function { edges.push(Edge { from: root, to: from }) }
     for index, operand in program.operands_of(terminator) {
       invariant has_same_bounds(blocks, old blocks)
       invariant every edge in edges { is_edge(program, old blocks, edge) }
       invariant every id in 0..from { has_edges_of(program, old blocks, block_ids, id, edges) }
+      invariant every block in blocks {
+        block.incoming
+          == edges_into(program, block.header, terminator)
+            + well_formed.mentions(program.operands_at(terminator)[..index], block.header)
+      }
+
       invariant header != function or edges.has(Edge { from: root, to: from })
       invariant every earlier in program.operands_at(terminator)[..index] {
         if earlier is :target(goal) {

@@ -69,6 +69,24 @@ pub spec fn leads_to(program: Program, from: Int, to: Int) -> Bool {
     }
 }
 
+// How many edges lead to this header from the instructions before `end`.
+pub spec fn edges_into(program: Program, header: Int, end: Int) -> Int {
+  claim result >= 0
+
+  if end <= 0 { return 0 }
+  is_exit = program.code.get(end - 1) is some(last) and last.op.role is :terminator
+  edges_into(program, header, end - 1)
+    + if is_exit { mentions(program.operands_at(end - 1), header) } else { 0 }
+}
+
+pub spec fn has_one_way_in(program: Program, header: Int) -> Bool {
+  edges_into(program, header, program.code.size) == 1
+}
+
+pub spec fn mentions(operands: [Operand], header: Int) -> Int {
+  operands.count(operand => operand is :target(goal) and goal == header)
+}
+
 // The path goes from the start of a function to this instruction.
 pub spec fn is_path_to(program: Program, path: Path, at: Int) -> Bool {
   steps = path.steps

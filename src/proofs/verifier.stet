@@ -38,6 +38,17 @@ spec fn has_edges_of(
     }
 }
 
+proof fn body_has_no_edges(program: Program, start: Int, end: Int) {
+  require 0 <= start <= end <= program.code.size
+  require every at in start..end { program.code[at].op.role is not :terminator }
+  decreases end - start
+  claim every header: Position {
+    edges_into(program, header, end) == edges_into(program, header, start)
+  }
+
+  if start < end { body_has_no_edges(program, start, end - 1) }
+}
+
 // What the tree's own claims come to, for this program's edges.
 spec fn is_tree_of(program: Program, blocks: [Block], block_ids: [BlockId], tree: Tree) -> Bool {
   blocks.size <= u32.max_value() and every id, block in blocks {

@@ -25,6 +25,11 @@ pub fn evaluate(op: Op, inputs: [Operand]) -> Operand? {
 
 // Returns each instruction's value, where that's a constant.
 pub fn known_values(source: Verified) -> List<Operand?> {
+  claim result.size == source.program.code.size
+  claim every at, value in result {
+    value is none or source.program.code[at].op.role is :arithmetic
+  }
+
   program = source.program
   var known = List<Operand?>(), inputs = List<Operand>()
   known.grow_to(program.code.size, none)

@@ -114,6 +114,12 @@ pub fn sites(source: Verified, kind: Kind) -> List<Site> {
 
 // Makes the cut at each of the chosen sites, which come from `sites`.
 pub fn apply(source: Verified, kind: Kind, chosen: [Site]) -> Program {
+  proved require chosen.size > 0 and every site in chosen { is_site(source, kind, site) }
+  claim if not kind.is_on_operands()
+      and kind is not :keep_major_edge | :keep_minor_edge | :return_early {
+    result.code.size < source.program.code.size
+  }
+
   program = source.program
   if kind.is_on_operands() { return simplify_operands(program, kind, chosen) }
 
@@ -123,22 +129,18 @@ pub fn apply(source: Verified, kind: Kind, chosen: [Site]) -> Program {
     :keep_major_edge => for at in chosen { patch.take_edge(at, major_side(source, at)) }
     :keep_minor_edge => for at in chosen { patch.take_edge(at, not major_side(source, at)) }
     :return_early => for at in chosen { patch.return_early(at) }
-    :zero_result => for at in chosen { patch.replace(at, bytecode.zero(program.code[at].yields)) }
-    :one_result => for at in chosen { patch.replace(at, one(program.code[at].yields)) }
-    :known_result => {
-      known = constants.known_values(source)
-      for at in chosen {
-        patch.replace(at, known[at] else panic("a site's value is known"))
-      }
+    :zero_result | :one_result | :known_result | :forward_first | :forward_second
+        | :forward_third => {
+      replace_results(source, kind, chosen, edit patch)
     }
-    :merge_block => for at in chosen { patch.merge(at) }
+    :merge_block => merge_blocks(source, chosen, edit patch)
     :bypass_block => bypass_blocks(program, chosen, edit patch)
-    :forward_first | :forward_second | :forward_third => for at in chosen {
-      patch.replace(at, forwarded(program, at, kind) else panic("a site has such an input"))
-    }
     :zero_operand | :one_operand | :halve_operand => panic("these need no patch")
   }
 
+  prove kind is :keep_major_edge | :keep_minor_edge | :return_early | :merge_block
+    or (program.code[chosen[0]].op.role is not :terminator and patch.changes_at(chosen[0]))
+  prove kind is :keep_major_edge | :keep_minor_edge | :return_early or patch.drops_an_instruction()
   patch.apply()
 }
 
@@ -151,7 +153,39 @@ fn one(wanted: Type) -> Operand {
 // Where a jump or a call leads.
 fn goal_of(program: Program, at: Int) -> Int { bytecode.target_of(program.operands_of(at)) }
 
+fn replace_results(source: Verified, kind: Kind, chosen: [Site], edit patch: Patch) {
+  claim identical(patch.source, old patch.source) and every at in chosen { patch.changes_at(at) }
+
+  program = source.program
+  known = if kind is :known_result { constants.known_values(source) } else { [] }
+  for at in chosen {
+    substitute = match kind {
+      :zero_result => bytecode.zero(program.code[at].yields)
+      :one_result => one(program.code[at].yields)
+      :known_result => known[at] else panic("a site's value is known")
+      else => forwarded(program, at, kind) else panic("a site has such an input")
+    }
+
+    patch.replace(at, substitute)
+  }
+}
+
+fn merge_blocks(source: Verified, jumps: [Site], edit patch: Patch) {
+  proved require identical(patch.source, source)
+    and every jump in jumps { is_site(source, :merge_block, jump) }
+  claim identical(patch.source, source) and (jumps.size == 0 or patch.drops_an_instruction())
+
+  for done, jump in jumps {
+    invariant identical(patch.source, source) and (done == 0 or patch.drops_an_instruction())
+
+    patch.merge(jump)
+  }
+}
+
 fn drop_functions(program: Program, headers: [Site], edit patch: Patch) {
+  claim identical(patch.source, old patch.source)
+    and every header in headers { patch.changes_at(header) }
+
   var is_dropped = List.filled(program.code.size, false)
   for header in headers {
     is_dropped[header] = true
@@ -193,8 +227,18 @@ fn can_bypass(source: Verified, header: Int) -> Bool {
 
 // Of two chosen blocks where one jumps to the other, only the first to be chosen is bypassed.
 fn bypass_blocks(program: Program, headers: [Site], edit patch: Patch) {
+  claim identical(patch.source, old patch.source)
+    and (headers.size == 0 or patch.changes_at(headers[0]))
+
   var bypassed = Set<Int>(), goals = Set<Int>()
-  for header in headers {
+  for done, header in headers {
+    invariant identical(patch.source, old patch.source)
+    invariant if done == 0 {
+      bypassed.is_empty() and goals.is_empty()
+    } else {
+      patch.changes_at(headers[0])
+    }
+
     goal = goal_of(program, header + 1)
     if goals.has(header) or bypassed.has(goal) { continue }
     bypassed.add(header)

@@ -1,7 +1,10 @@
 // Notes any number of changes to a program, and then makes them all in one sweep, with the repairs
 // that they call for. Both the cuts and the passes edit programs this way.
+part proofs/patch
+
 import ./bytecode { Op, Operand, Program }
 import ./verifier { Verified }
+import ./well_formed { has_one_way_in, leads_to }
 
 type Change =
   | keep
@@ -15,7 +18,25 @@ type Change =
 // A use of something that was removed and not replaced points here, which the verifier refuses.
 const missing = u32.max_value()
 
-pub type Patch { source: read Verified, changes: List<Change> }
+pub type Patch { pub readonly source: read Verified, changes: List<Change> }
+  claim @changes.size == @source.program.code.size
+
+  // Otherwise a merged block would be written once for each jump to it.
+  claim every at, change in @changes { change is not :merge or has_one_way_in(@source.program, at) }
+
+pub spec fn Patch.changes_at(self, at: Int) -> Bool {
+  0 <= at < @changes.size and @changes[at] is not :keep
+}
+
+// Some instruction that isn't a terminator is to go.
+pub spec fn Patch.drops_an_instruction(self) -> Bool {
+  any at in 0..@changes.size { not @may_write(at) }
+}
+
+spec fn Patch.may_write(self, at: Int) -> Bool {
+  0 <= at < @changes.size
+    and (@changes[at] is :keep or @source.program.code[at].op.role is :terminator)
+}
 
 pub fn Patch.new(source: Verified) -> Patch {
   Patch { source, changes: List.filled(source.program.code.size, Change.keep) }
@@ -39,10 +60,17 @@ pub fn Patch.return_early(edit self, terminator: Int) { @changes[terminator] = :
 
 // Puts the block that a jump leads to in that jump's place. Nothing else may lead to the block.
 pub fn Patch.merge(edit self, jump: Int) {
+  proved require @source.program.operands_at(jump) is [:target(goal), ..]
+    and has_one_way_in(@source.program, goal)
+  proved require @source.program.code.get(jump)?.op == :jump
+  claim identical(@source, old @source) and @drops_an_instruction()
+
   operands = @source.program.operands_of(jump)
   header = bytecode.target_of(operands)
   @changes[header] = :merge
   for index in 1..operands.size { @changes[header + index] = :replace(operands[index]) }
+  prove well_formed.stays_in_function(@source.program, jump)
+  prove not @may_write(header)
 }
 
 // Sends the edges into a block, which holds only a jump, straight to where that leads. The block
@@ -52,10 +80,14 @@ pub fn Patch.bypass(edit self, header: Int) { @changes[header] = :bypass }
 // Returns what an operand has become. A substitute may have been replaced in its turn, so this
 // follows the chain, and shortens it for the next use.
 pub fn Patch.resolve(edit self, operand: Operand) -> Operand {
+  claim @has_same_plan(old self)
+
   var last = operand
   while last is :value(at) and @changes[at] is :replace(next) { last = next }
   var link = operand
   while link is :value(at) and @changes[at] is :replace(next) {
+    invariant @has_same_plan(old self)
+
     link = next
     @changes[at] = :replace(last)
   }
@@ -65,14 +97,21 @@ pub fn Patch.resolve(edit self, operand: Operand) -> Operand {
 
 // Returns the changed program, without the blocks that can no longer be reached.
 pub fn Patch.apply(edit self) -> Program {
+  claim result.code.size
+    <= (old self).source.program.code.size - Int((old self).drops_an_instruction())
+
   is_reached = @reached_blocks()
   var out = Program.new(), positions = List.filled(@changes.size, missing)
+  var written: ProofOnly<List<Bool>> = proof_only(@changes.map(_ => false))
   for id, block in @source.blocks {
+    invariant @has_same_plan(old self) and @accounts_for(out, written, id)
+
     if is_reached[id] and @changes[block.header] is not :merge {
-      @write_block(block.header, edit out, edit positions)
+      @write_block(block.header, edit out, edit positions, edit written)
     }
   }
 
+  proof counts_written(self, written)
   out.renumber(positions)
   out
 }
@@ -113,12 +152,29 @@ fn Patch.reached_blocks(self) -> List<Bool> {
 }
 
 // Writes a block and any that are merged into it. Their operands still have the old positions.
-fn Patch.write_block(edit self, header: Int, edit out: Program, edit positions: [u32]) {
+fn Patch.write_block(
+  edit self,
+  header: Int,
+  edit out: Program,
+  edit positions: [u32],
+  edit written: ProofOnly<List<Bool>>,
+) {
+  spec id = (old self).source.id_at(header)
+  proved require 0 <= header < @changes.size and @source.blocks[id].header == header
+  proved require @changes[header] is not :merge and @accounts_for(out, written, id)
+  claim @has_same_plan(old self) and @accounts_for(out, written, id + 1)
+
   program = @source.program
   var at = header
   loop {
+    invariant @has_same_plan(old self) and @accounts_for(out, written, id + 1)
+    invariant @is_next(at, written, id + 1)
+
     instruction = program.code[at]
+    spec earlier = written
+    written = proof_only(written.with_item_at(at, @may_write(at)))
     if instruction.op.role is :terminator {
+      proof enters_once(self, at, earlier, id + 1)
       at = @merged_by(at) else break
     } else if @changes[at] is :keep {
       positions[at] = out.add(instruction.op, instruction.yields)
@@ -144,8 +200,12 @@ fn Patch.merged_by(self, at: Int) -> Int? {
 }
 
 fn Patch.write_operands(edit self, operands: [Operand], edit out: Program) {
+  claim @has_same_plan(old self) and out.code.size == old out.code.size
+
   var parameter: Int? = none  // This is the one that the next operand is an argument for.
   for operand in operands {
+    invariant @has_same_plan(old self) and out.code.size == old out.code.size
+
     match operand {
       :target(header) if @changes[header] is :bypass => {
         @write_operands(@source.program.operands_of(header + 1), edit out)

@@ -55,7 +55,9 @@ spec fn Search.has_forgotten_nothing(self, earlier: Search) -> Bool {
 
 // The cut gives a program that's no smaller, or one whose digest was rejected.
 spec fn Search.rules_out(self, kind: Kind, sites: [Site]) -> Bool {
-  if cuts.apply(@best, kind, sites) returns candidate {
+  if sites.size > 0
+      and (every site in sites { cuts.is_site(@best, kind, site) })
+      and cuts.apply(@best, kind, sites) returns candidate {
     not size.of(candidate).is_below(@best_size) or @rejected.has(digest_of(candidate))
   }
 }
@@ -164,6 +166,7 @@ fn Search.cut_singly(edit self, observe: fn(Trial)) fails OutOfBudget {
 // It goes backward, so that a cut seldom moves the sites that are still to come. Returns whether
 // any was accepted.
 fn Search.sweep(edit self, kind: Kind, parts: Int?, observe: fn(Trial)) -> Bool fails OutOfBudget {
+  proved require (parts else 1) > 0
   claim @follows(old self)
   claim Pass.error_on.calls.size == @tests - old @tests
   claim if fails { @tests == @budget }
@@ -179,6 +182,7 @@ fn Search.sweep(edit self, kind: Kind, parts: Int?, observe: fn(Trial)) -> Bool 
   spec first_sites = sites
   while end > 0 {
     invariant @follows(old self)
+    invariant end <= sites.size and every site in sites { cuts.is_site(@best, kind, site) }
     invariant has_shrunk
       or (identical(@best, old @best) and @has_forgotten_nothing(old self) and sites == first_sites)
     invariant has_shrunk
@@ -201,6 +205,7 @@ fn Search.sweep(edit self, kind: Kind, parts: Int?, observe: fn(Trial)) -> Bool 
 // Returns whether the cut was accepted.
 fn Search.attempt(edit self, kind: Kind, sites: [Site], observe: fn(Trial)) -> Bool
     fails OutOfBudget {
+  proved require sites.size > 0 and every site in sites { cuts.is_site(@best, kind, site) }
   claim @follows(old self)
   claim Pass.error_on.calls.size == @tests - old @tests
   claim if fails { @tests == @budget }

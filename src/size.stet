@@ -10,10 +10,16 @@ pub data ProgramSize {
 
 pub spec fn is_reference(operand: Operand) -> Bool { operand is not :int(_) | :bool(_) }
 
+pub spec fn references_in(operands: [Operand]) -> Int { operands.count(is_reference) }
+
+pub spec fn constant_length_of(operands: [Operand]) -> Int {
+  operands.sum(operand => Int(length_of(operand)))
+}
+
 pub fn of(program: Program) -> ProgramSize {
   claim result.instructions == program.code.size and result.operands == program.operands.size
-  claim result.references == program.operands.count(is_reference)
-  claim result.constant_length == program.operands.sum(operand => Int(length_of(operand)))
+  claim result.references == references_in(program.operands)
+  claim result.constant_length == constant_length_of(program.operands)
 
   var references = 0, constant_length = 0
   for operand in program.operands {

@@ -62,6 +62,8 @@ pub fn verify(take program: Program) -> Verified fails Defect {
 
 pub fn Verified.block_id(self, at: Int) -> BlockId { @block_ids[at] }
 
+pub spec fn Verified.id_at(self, at: Int) -> Int { @block_ids.get(at) else 0 }
+
 pub fn Verified.block_at(self, at: Int) -> Block { @blocks[@block_ids[at]] }
 
 // Lists the blocks so that each value's definition comes before its uses.

@@ -41,6 +41,8 @@ pub table Op | mnemonic: Str | role: Role {
 // arguments.
 pub type Operand = value(Position) | target(Position) | int(i32) | bool(Bool)
 
+pub spec fn is_reference(operand: Operand) -> Bool { operand is not :int(_) | :bool(_) }
+
 // `yields` is the type of the instruction's value, or for a `func`, the type that it returns. Its
 // operands are those of the program from `start` up to `end`.
 pub data Instruction { op: Op, yields: Type, start: u32, end: u32 }
@@ -134,6 +136,9 @@ pub fn Operand.renumbered(self, positions: [Position]) -> Operand {
 }
 
 pub fn Program.renumber(edit self, positions: [Position]) {
+  claim @code == old @code and @operands.size == old @operands.size
+  claim @operands.count(is_reference) == (old @operands).count(is_reference)
+
   for edit operand in @operands { operand = operand.renumbered(positions) }
 }
 

@@ -115,10 +115,7 @@ pub fn sites(source: Verified, kind: Kind) -> List<Site> {
 // Makes the cut at each of the chosen sites, which come from `sites`.
 pub fn apply(source: Verified, kind: Kind, chosen: [Site]) -> Program {
   proved require chosen.size > 0 and every site in chosen { is_site(source, kind, site) }
-  claim if not kind.is_on_operands()
-      and kind is not :keep_major_edge | :keep_minor_edge | :return_early {
-    result.code.size < source.program.code.size
-  }
+  claim size.is_smaller(result, source.program)
 
   program = source.program
   if kind.is_on_operands() { return simplify_operands(program, kind, chosen) }
@@ -126,9 +123,8 @@ pub fn apply(source: Verified, kind: Kind, chosen: [Site]) -> Program {
   var patch = Patch.new(source)
   match kind {
     :drop_function => drop_functions(program, chosen, edit patch)
-    :keep_major_edge => for at in chosen { patch.take_edge(at, major_side(source, at)) }
-    :keep_minor_edge => for at in chosen { patch.take_edge(at, not major_side(source, at)) }
-    :return_early => for at in chosen { patch.return_early(at) }
+    :keep_major_edge | :keep_minor_edge | :return_early =>
+      cut_edges(source, kind, chosen, edit patch)
     :zero_result | :one_result | :known_result | :forward_first | :forward_second
         | :forward_third => {
       replace_results(source, kind, chosen, edit patch)
@@ -140,7 +136,7 @@ pub fn apply(source: Verified, kind: Kind, chosen: [Site]) -> Program {
 
   prove kind is :keep_major_edge | :keep_minor_edge | :return_early | :merge_block
     or (program.code[chosen[0]].op.role is not :terminator and patch.changes_at(chosen[0]))
-  prove kind is :keep_major_edge | :keep_minor_edge | :return_early or patch.drops_an_instruction()
+  prove patch.drops_an_instruction() or (patch.only_cuts_edges() and patch.changes_at(chosen[0]))
   patch.apply()
 }
 
@@ -152,6 +148,22 @@ fn one(wanted: Type) -> Operand {
 
 // Where a jump or a call leads.
 fn goal_of(program: Program, at: Int) -> Int { bytecode.target_of(program.operands_of(at)) }
+
+fn cut_edges(source: Verified, kind: Kind, exits: [Site], edit patch: Patch) {
+  proved require kind is :keep_major_edge | :keep_minor_edge | :return_early
+  proved require every at in exits { is_site(source, kind, at) }
+  proved require identical(patch.source, source) and patch.only_cuts_edges()
+  claim identical(patch.source, source) and patch.only_cuts_edges()
+  claim every at in exits { patch.changes_at(at) }
+
+  for at in exits {
+    match kind {
+      :keep_major_edge => patch.take_edge(at, major_side(source, at))
+      :keep_minor_edge => patch.take_edge(at, not major_side(source, at))
+      else => patch.return_early(at)
+    }
+  }
+}
 
 fn replace_results(source: Verified, kind: Kind, chosen: [Site], edit patch: Patch) {
   claim identical(patch.source, old patch.source) and every at in chosen { patch.changes_at(at) }
@@ -273,13 +285,21 @@ fn simpler_operand(program: Program, index: Int, kind: Kind) -> Operand? {
 }
 
 fn simplify_operands(program: Program, kind: Kind, indexes: [Site]) -> Program {
+  claim if indexes.size > 0 { size.is_smaller(result, program) }
+
   var out = program
-  for index in indexes {
+  for done, index in indexes {
+    invariant out.code == program.code and size.is_nowhere_longer(out.operands, program.operands)
+    invariant done == 0
+      or (indexes[0] < out.operands.size
+        and out.operands[indexes[0]] != program.operands[indexes[0]])
+
     out.set_operand(
       index,
       simpler_operand(program, index, kind) else panic("a site can be simpler"),
     )
   }
 
+  proof size.simpler_operands_add_up(out.operands, program.operands, out.operands.size)
   out
 }

@@ -3,6 +3,7 @@
 part proofs/patch
 
 import ./bytecode { Op, Operand, Program }
+import ./size { references_in }
 import ./verifier { Verified }
 import ./well_formed { has_one_way_in, leads_to }
 
@@ -31,6 +32,22 @@ pub spec fn Patch.changes_at(self, at: Int) -> Bool {
 // Some instruction that isn't a terminator is to go.
 pub spec fn Patch.drops_an_instruction(self) -> Bool {
   any at in 0..@changes.size { not @may_write(at) }
+}
+
+// All that's to change is that some jumps and branches lose an edge or both.
+pub spec fn Patch.only_cuts_edges(self) -> Bool {
+  every at, change in @changes {
+    match change {
+      :keep => true
+      :take_edge(_) => @source.program.code[at].op is :branch
+      :return_early => @source.program.code[at].op is :jump | :branch
+      else => false
+    }
+  }
+}
+
+pub spec fn Patch.changes_before(self, end: Int) -> Bool {
+  any at in 0..end { @changes_at(at) }
 }
 
 spec fn Patch.may_write(self, at: Int) -> Bool {
@@ -81,6 +98,7 @@ pub fn Patch.bypass(edit self, header: Int) { @changes[header] = :bypass }
 // follows the chain, and shortens it for the next use.
 pub fn Patch.resolve(edit self, operand: Operand) -> Operand {
   claim @has_same_plan(old self)
+  claim if (old self).only_cuts_edges() { result == operand }
 
   var last = operand
   while last is :value(at) and @changes[at] is :replace(next) { last = next }
@@ -99,15 +117,24 @@ pub fn Patch.resolve(edit self, operand: Operand) -> Operand {
 pub fn Patch.apply(edit self) -> Program {
   claim result.code.size
     <= (old self).source.program.code.size - Int((old self).drops_an_instruction())
+  claim if (old self).only_cuts_edges() and (old self).changes_before(@changes.size) {
+    result.operands.size <= @source.program.operands.size
+      and references_in(result.operands) < references_in(@source.program.operands)
+  }
+
+  claim identical(@source, old @source)
 
   is_reached = @reached_blocks()
   var out = Program.new(), positions = List.filled(@changes.size, missing)
   var written: ProofOnly<List<Bool>> = proof_only(@changes.map(_ => false))
   for id, block in @source.blocks {
     invariant @has_same_plan(old self) and @accounts_for(out, written, id)
+    invariant (old self).keeps_under(out, verifier.covered(@source.blocks, id))
 
     if is_reached[id] and @changes[block.header] is not :merge {
       @write_block(block.header, edit out, edit positions, edit written)
+    } else {
+      proof skipping_keeps_under(old self, out, block.header, block.terminator + 1)
     }
   }
 
@@ -118,6 +145,14 @@ pub fn Patch.apply(edit self) -> Program {
 
 // Returns the opcode and the operands that a terminator is left with.
 fn changed_exit(program: Program, at: Int, change: Change) -> (Op, [Operand]) {
+  spec before = program.operands_at(at)
+  claim if change is :take_edge(_) and before.get(1) is some(:target(_)) {
+    result.1.size < before.size and references_in(result.1) < references_in(before)
+  }
+
+  claim if change is :return_early { result.1.size == 0 }
+  claim if change is :keep { result.1 == before }
+
   match change {
     :take_edge(condition) => (:jump, program.edge(at, condition))
     :return_early => (:ret, [])
@@ -163,14 +198,20 @@ fn Patch.write_block(
   proved require 0 <= header < @changes.size and @source.blocks[id].header == header
   proved require @changes[header] is not :merge and @accounts_for(out, written, id)
   claim @has_same_plan(old self) and @accounts_for(out, written, id + 1)
+  claim if (old self).keeps_under(old out, header) {
+    (old self).keeps_under(out, (old self).source.blocks[id].terminator + 1)
+  }
 
   program = @source.program
   var at = header
   loop {
     invariant @has_same_plan(old self) and @accounts_for(out, written, id + 1)
     invariant @is_next(at, written, id + 1)
+    invariant if (old self).only_cuts_edges() { @source.id_at(at) == id }
+    invariant if (old self).keeps_under(old out, header) { (old self).keeps_under(out, at) }
 
     instruction = program.code[at]
+    proof operands_add_up(program, at)
     spec earlier = written
     written = proof_only(written.with_item_at(at, @may_write(at)))
     if instruction.op.role is :terminator {
@@ -184,6 +225,7 @@ fn Patch.write_block(
     at += 1
   }
 
+  proof has_an_edge(@source, at)
   (op, operands) = changed_exit(program, at, @changes[at])
   _ = out.add(op, :void)
   @write_operands(operands, edit out)
@@ -201,10 +243,12 @@ fn Patch.merged_by(self, at: Int) -> Int? {
 
 fn Patch.write_operands(edit self, operands: [Operand], edit out: Program) {
   claim @has_same_plan(old self) and out.code.size == old out.code.size
+  claim if (old self).only_cuts_edges() { adds_at_most(out, old out, operands) }
 
   var parameter: Int? = none  // This is the one that the next operand is an argument for.
-  for operand in operands {
+  for done, operand in operands {
     invariant @has_same_plan(old self) and out.code.size == old out.code.size
+    invariant if (old self).only_cuts_edges() { adds_at_most(out, old out, operands[..done]) }
 
     match operand {
       :target(header) if @changes[header] is :bypass => {

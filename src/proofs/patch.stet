@@ -1,4 +1,4 @@
-// Why a patch never writes an instruction twice, even when it follows a chain of merged blocks.
+// Why a patch makes a program smaller.
 part of patch
 
 // At most, some chains of substitutes have been shortened.
@@ -10,6 +10,8 @@ spec fn Patch.has_same_plan(self, earlier: Patch) -> Bool {
         or (change is :replace(_) and earlier.changes[at] is :replace(_))
     }
 }
+
+// ## No instruction is written twice, even along a chain of merged blocks
 
 // `written` marks an instruction of the source for each one of `out`.
 spec fn Patch.accounts_for(self, out: Program, written: [Bool], started: Int) -> Bool {
@@ -86,4 +88,61 @@ proof fn counts_written(patch: Patch, written: [Bool]) {
   require written.size == patch.changes.size
   require every at, is_written in written { not is_written or patch.may_write(at) }
   claim written.count(is_written => is_written) <= written.size - Int(patch.drops_an_instruction())
+}
+
+// ## Cutting an edge leaves fewer references, and no more operands
+
+// `out` has no more than the source does before `end`, and a reference less if anything there
+// changes.
+spec fn Patch.keeps_under(self, out: Program, end: Int) -> Bool {
+  if @only_cuts_edges() {
+    out.operands.size <= operands_up_to(@source.program, end).size
+      and references_in(out.operands) + Int(@changes_before(end))
+        <= references_in(operands_up_to(@source.program, end))
+  }
+}
+
+spec fn operands_up_to(program: Program, end: Int) -> [Operand] {
+  program.operands[..bytecode.operands_before(program.code, end)]
+}
+
+spec fn adds_at_most(out: Program, earlier: Program, operands: [Operand]) -> Bool {
+  out.operands.size <= earlier.operands.size + operands.size
+    and references_in(out.operands) <= references_in(earlier.operands) + references_in(operands)
+}
+
+proof fn operands_add_up(program: Program, at: Int) {
+  require 0 <= at < program.code.size
+
+  spec (before, own, after) =
+    (operands_up_to(program, at), program.operands_at(at), operands_up_to(program, at + 1))
+  claim after.size == before.size + own.size
+  claim references_in(after) == references_in(before) + references_in(own)
+
+  prove after == before + own
+}
+
+proof fn has_an_edge(source: Verified, at: Int) {
+  require 0 <= at < source.program.code.size
+
+  spec op = source.program.code[at].op
+  spec operands = source.program.operands_at(at)
+  claim if op is :jump | :branch { references_in(operands) > 0 and operands.size > 0 }
+  claim if op is :branch { operands.get(1) is some(:target(_)) }
+
+  prove well_formed.is_typed(source.program, at)
+  prove if op is :jump { bytecode.is_reference(operands[0]) }
+  prove if op is :branch { bytecode.is_reference(operands[1]) }
+}
+
+proof fn skipping_keeps_under(patch: Patch, out: Program, start: Int, end: Int) {
+  require 0 <= start <= end <= patch.changes.size and patch.keeps_under(out, start)
+  decreases end - start
+  claim patch.keeps_under(out, end)
+
+  if start < end {
+    skipping_keeps_under(patch, out, start, end - 1)
+    operands_add_up(patch.source.program, end - 1)
+    has_an_edge(patch.source, end - 1)
+  }
 }

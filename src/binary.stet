@@ -37,7 +37,8 @@ pub proof fn reads_back(program: Program) {
 
 // Two programs never have the same bytes, however large they are.
 pub proof fn is_one_to_one(first: Program, second: Program) {
-  claim if encode(first) == encode(second) { first == second }
+  about file_bytes(first), file_bytes(second)
+  claim if file_bytes(first) == file_bytes(second) { first == second }
 
   if file_bytes(first) == file_bytes(second) {
     same_number(first.code.size, code_bytes(first, 0), second.code.size, code_bytes(second, 0))
@@ -220,7 +221,7 @@ fn decode_operand(code: u64, at: u32) -> Operand? {
 
 // ## The format, for the claims
 
-spec fn file_bytes(program: Program) -> List<u8> {
+pub spec fn file_bytes(program: Program) -> List<u8> {
   magic + leb128.encoding(program.code.size) + code_bytes(program, 0)
 }
 

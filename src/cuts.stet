@@ -70,6 +70,10 @@ pub spec fn is_site(source: Verified, kind: Kind, at: Int) -> Bool {
   }
 }
 
+pub spec fn are_sites(source: Verified, kind: Kind, chosen: [Site]) -> Bool {
+  chosen.size > 0 and every site in chosen { is_site(source, kind, site) }
+}
+
 // The instruction has this input, of its result's type. A call's inputs come after its target.
 spec fn can_forward(program: Program, at: Int, input: Int) -> Bool {
   program.code.get(at) is some(instruction)
@@ -114,7 +118,7 @@ pub fn sites(source: Verified, kind: Kind) -> List<Site> {
 
 // Makes the cut at each of the chosen sites, which come from `sites`.
 pub fn apply(source: Verified, kind: Kind, chosen: [Site]) -> Program {
-  proved require chosen.size > 0 and every site in chosen { is_site(source, kind, site) }
+  proved require are_sites(source, kind, chosen)
   claim size.is_smaller(result, source.program)
 
   program = source.program

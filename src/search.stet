@@ -15,7 +15,11 @@ pub data Trial { number: Size, kind: Kind, sites: Size, candidate: read Verified
 // Candidates are remembered by their SHA-256, since thousands of large ones wouldn't fit in memory.
 type Digest = [u8; 32]
 
-fn digest_of(program: Program) -> Digest { sha256.sha256(binary.encode(program)) }
+fn digest_of(program: Program) -> Digest {
+  claim result == sha256.sha256(binary.encode(program))
+
+  sha256.sha256(binary.encode(program))
+}
 
 pub type Search {
   pub readonly pass: Pass,
@@ -28,7 +32,7 @@ pub type Search {
   pub readonly recalled: Size = 0,
   // One that was accepted can't come up again, since every later candidate is smaller.
   rejected: Set<Digest> = Set(),
-  witnesses: ProofOnly<SpecMap<Digest, Verified>> = proof_only(SpecMap<Digest, Verified>()),
+  witnesses: ProofOnly<SpecMap<Digest, Program>> = proof_only(SpecMap<Digest, Program>()),
 }
   claim @pass.error_on(@best) == @error
   claim @best_size == size.of(@best.program)
@@ -37,8 +41,8 @@ pub type Search {
   // A digest is only remembered for a program that doesn't fail with the error.
   claim every digest in @rejected {
     @witnesses.get(digest) is some(witness)
-      and digest_of(witness.program) == digest
-      and @pass.error_on(witness) != @error
+      and digest_of(witness) == digest
+      and is_without(@error, @pass, witness)
   }
 
 // The search has the same job as before, and its program is the same or smaller.
@@ -53,23 +57,44 @@ spec fn Search.has_forgotten_nothing(self, earlier: Search) -> Bool {
   every digest in earlier.rejected { @rejected.has(digest) }
 }
 
-// The cut gives a program that's no smaller, or one whose digest was rejected.
-spec fn Search.rules_out(self, kind: Kind, sites: [Site]) -> Bool {
-  if sites.size > 0
-      and (every site in sites { cuts.is_site(@best, kind, site) })
-      and cuts.apply(@best, kind, sites) returns candidate {
-    not size.of(candidate).is_below(@best_size) or @rejected.has(digest_of(candidate))
+// The program is well formed, and the pass doesn't fail on it with this error.
+spec fn is_without(error: Error, pass: Pass, program: Program) -> Bool {
+  verifier.verify(program) returns verified and pass.error_on(verified) != error
+}
+
+// Each single cut loses the error, unless this very search has met a collision of SHA-256.
+pub spec fn Search.is_minimal(self) -> Bool {
+  every kind: Kind {
+    every site: Site {
+      if cuts.is_site(@best, kind, site) {
+        cuts.apply(@best, kind, [site]) returns _ and @is_dead_end(cuts.apply(@best, kind, [site]))
+      }
+    }
   }
+}
+
+spec fn Search.is_dead_end(self, candidate: Program) -> Bool {
+  is_without(@error, @pass, candidate) or @has_collision(candidate)
+}
+
+// A rejected program has other bytes than this one, but the same digest.
+spec fn Search.has_collision(self, program: Program) -> Bool {
+  @witnesses.get(digest_of(program)) is some(witness)
+    and digest_of(witness) == digest_of(program)
+    and binary.file_bytes(witness) != binary.file_bytes(program)
+}
+
+// The cut gives a program whose digest was rejected.
+spec fn Search.rules_out(self, kind: Kind, sites: [Site]) -> Bool {
+  cuts.are_sites(@best, kind, sites)
+    and cuts.apply(@best, kind, sites) returns _
+    and @rejected.has(digest_of(cuts.apply(@best, kind, sites)))
 }
 
 spec fn Search.rules_out_each(self, kind: Kind) -> Bool {
-  if cuts.sites(@best, kind) returns sites {
-    every site in sites { @rules_out(kind, [site]) }
+  every site: Site {
+    if cuts.is_site(@best, kind, site) { @rules_out(kind, [site]) }
   }
-}
-
-pub spec fn Search.is_minimal(self) -> Bool {
-  every kind: Kind { @rules_out_each(kind) }
 }
 
 type OutOfBudget {}
@@ -205,7 +230,7 @@ fn Search.sweep(edit self, kind: Kind, parts: Int?, observe: fn(Trial)) -> Bool 
 // Returns whether the cut was accepted.
 fn Search.attempt(edit self, kind: Kind, sites: [Site], observe: fn(Trial)) -> Bool
     fails OutOfBudget {
-  proved require sites.size > 0 and every site in sites { cuts.is_site(@best, kind, site) }
+  proved require cuts.are_sites(@best, kind, sites)
   claim @follows(old self)
   claim Pass.error_on.calls.size == @tests - old @tests
   claim if fails { @tests == @budget }
@@ -214,8 +239,6 @@ fn Search.attempt(edit self, kind: Kind, sites: [Site], observe: fn(Trial)) -> B
   claim if succeeds and not result { identical(@best, old @best) and @rules_out(kind, sites) }
 
   program = cuts.apply(@best, kind, sites)
-  candidate_size = size.of(program)
-  if not candidate_size.is_below(@best_size) { return false }
   digest = digest_of(program)
   if @rejected.has(digest) {
     @recalled += 1
@@ -232,11 +255,11 @@ fn Search.attempt(edit self, kind: Kind, sites: [Site], observe: fn(Trial)) -> B
   observe(Trial { number: @tests, kind, sites: sites.size, candidate, error })
   if error != @error {
     @rejected.add(digest)
-    @witnesses = proof_only(@witnesses.with_entry(digest, candidate))
+    @witnesses = proof_only(@witnesses.with_entry(digest, candidate.program))
     return false
   }
 
+  @best_size = size.of(candidate.program)
   @best = candidate
-  @best_size = candidate_size
   true
 }

@@ -72,6 +72,9 @@ claim before save(_, out, _) {
   every load(file) returned _ { refuse_overwriting(file, out) returned _ }
 }
 
+// Claims count the pass's runs by `error_on`, so there mustn't be another way to run it.
+claim never uses Pass.run except [Pass.error_on]
+
 fn load(file: cli.FileOrDash) -> Verified {
   contents = io.reader_or_stdin(file.path()).read_all(binary.max_bytes)
   name = file.text()
@@ -146,6 +149,11 @@ fn reduce(file: cli.FileOrDash, options: Reduce) -> u8 {
   claim if fails { Pass.error_on.calls.size <= options.budget + 1 }
   claim if succeeds and result == out_of_budget_code {
     save returned _ and Pass.error_on.calls.size == options.budget + 1
+  }
+
+  // The pass is never run on the same program twice.
+  claim before Pass.error_on(_, next) {
+    every Pass.error_on(_, tested) returned _ { tested.program != next.program }
   }
 
   // It only gives up if the pass doesn't fail.

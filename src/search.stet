@@ -45,16 +45,30 @@ pub type Search {
       and is_without(@error, @pass, witness)
   }
 
-// The search has the same job as before, and its program is the same or smaller.
+// The search has the same job as before, its program is the same or smaller, and it has forgotten
+// nothing.
 spec fn Search.follows(self, earlier: Search) -> Bool {
   @pass == earlier.pass
     and @budget == earlier.budget
     and @error == earlier.error
-    and (identical(@best, earlier.best) or @best_size.is_below(earlier.best_size))
+    and (identical(@best, earlier.best) or size.is_smaller(@best.program, earlier.best.program))
+    and every digest in earlier.rejected { @rejected.has(digest) }
 }
 
-spec fn Search.has_forgotten_nothing(self, earlier: Search) -> Bool {
-  every digest in earlier.rejected { @rejected.has(digest) }
+// The search won't test this program from now on.
+spec fn Search.is_past(self, program: Program) -> Bool {
+  @rejected.has(digest_of(program)) or not size.is_smaller(program, @best.program)
+}
+
+// It won't come back to any program that this call has tested.
+spec fn Search.has_noted_tests(self) -> Bool {
+  every Pass.error_on(_, tested) returned _ { @is_past(tested.program) }
+}
+
+// The program wasn't tested before this call, when the search was `earlier`, nor during it.
+spec fn is_new(program: Program, earlier: Search) -> Bool {
+  not earlier.is_past(program)
+    and every Pass.error_on(_, tested) returned _ { tested.program != program }
 }
 
 // The program is well formed, and the pass doesn't fail on it with this error.
@@ -117,7 +131,8 @@ pub fn Search.start(take input: Verified, pass: Pass, budget: Size) -> Search? {
 
 // Shrinks `best` as far as it can, and tells `observe` of each test.
 pub fn Search.reduce(edit self, observe: fn(Trial)) -> Ending {
-  claim @follows(old self)
+  claim @follows(old self) and @has_noted_tests()
+  claim before Pass.error_on(_, candidate) { is_new(candidate.program, old self) }
   claim not size.of((old self).best.program).is_below(size.of(@best.program))
   claim Pass.error_on.calls.size == @tests - old @tests
   claim if result is :out_of_budget { @tests == @budget }
@@ -140,19 +155,20 @@ pub fn Search.reduce(edit self, observe: fn(Trial)) -> Ending {
 // repeated for as long as it removes an eighth of the program, so a failure in one place is found
 // by bisection.
 fn Search.cut_in_batches(edit self, kinds: [Kind], observe: fn(Trial)) fails OutOfBudget {
-  claim @follows(old self)
+  claim @follows(old self) and @has_noted_tests()
+  claim before Pass.error_on(_, candidate) { is_new(candidate.program, old self) }
   claim Pass.error_on.calls.size == @tests - old @tests
   claim if fails { @tests == @budget }
 
   var parts = 1
   while kinds.any(kind => cuts.sites(@best, kind).size > parts) {
-    invariant @follows(old self)
+    invariant @follows(old self) and @has_noted_tests()
 
     for kind in kinds {
-      invariant @follows(old self)
+      invariant @follows(old self) and @has_noted_tests()
 
       loop {
-        invariant @follows(old self)
+        invariant @follows(old self) and @has_noted_tests()
 
         before = @best_size.instructions
         _ = @sweep(kind, parts, observe)
@@ -166,7 +182,8 @@ fn Search.cut_in_batches(edit self, kinds: [Kind], observe: fn(Trial)) fails Out
 
 // One cut can make way for another, so this goes on until a whole round has changed nothing.
 fn Search.cut_singly(edit self, observe: fn(Trial)) fails OutOfBudget {
-  claim @follows(old self)
+  claim @follows(old self) and @has_noted_tests()
+  claim before Pass.error_on(_, candidate) { is_new(candidate.program, old self) }
   claim Pass.error_on.calls.size == @tests - old @tests
   claim if fails { @tests == @budget }
   claim if succeeds {
@@ -176,7 +193,7 @@ fn Search.cut_singly(edit self, observe: fn(Trial)) fails OutOfBudget {
   loop {
     var has_shrunk = false
     for done, kind in Kind.all {
-      invariant @follows(old self)
+      invariant @follows(old self) and @has_noted_tests()
       invariant has_shrunk
         or every earlier: Kind { Int(earlier) >= done or @rules_out_each(earlier) }
 
@@ -192,13 +209,12 @@ fn Search.cut_singly(edit self, observe: fn(Trial)) fails OutOfBudget {
 // any was accepted.
 fn Search.sweep(edit self, kind: Kind, parts: Int?, observe: fn(Trial)) -> Bool fails OutOfBudget {
   proved require (parts else 1) > 0
-  claim @follows(old self)
+  claim @follows(old self) and @has_noted_tests()
+  claim before Pass.error_on(_, candidate) { is_new(candidate.program, old self) }
   claim Pass.error_on.calls.size == @tests - old @tests
   claim if fails { @tests == @budget }
   claim if succeeds and not result {
-    identical(@best, old @best)
-      and @has_forgotten_nothing(old self)
-      and (parts is not none or @rules_out_each(kind))
+    identical(@best, old @best) and (parts is not none or @rules_out_each(kind))
   }
 
   var sites = cuts.sites(@best, kind), has_shrunk = false
@@ -206,10 +222,9 @@ fn Search.sweep(edit self, kind: Kind, parts: Int?, observe: fn(Trial)) -> Bool 
   var end = sites.size
   spec first_sites = sites
   while end > 0 {
-    invariant @follows(old self)
+    invariant @follows(old self) and @has_noted_tests()
     invariant end <= sites.size and every site in sites { cuts.is_site(@best, kind, site) }
-    invariant has_shrunk
-      or (identical(@best, old @best) and @has_forgotten_nothing(old self) and sites == first_sites)
+    invariant has_shrunk or (identical(@best, old @best) and sites == first_sites)
     invariant has_shrunk
       or parts is not none
       or every at in end..sites.size { @rules_out(kind, [sites[at]]) }
@@ -231,10 +246,10 @@ fn Search.sweep(edit self, kind: Kind, parts: Int?, observe: fn(Trial)) -> Bool 
 fn Search.attempt(edit self, kind: Kind, sites: [Site], observe: fn(Trial)) -> Bool
     fails OutOfBudget {
   proved require cuts.are_sites(@best, kind, sites)
-  claim @follows(old self)
+  claim @follows(old self) and @has_noted_tests()
+  claim before Pass.error_on(_, candidate) { is_new(candidate.program, old self) }
   claim Pass.error_on.calls.size == @tests - old @tests
   claim if fails { @tests == @budget }
-  claim @has_forgotten_nothing(old self)
   claim if succeeds and result { @best_size.is_below(old @best_size) }
   claim if succeeds and not result { identical(@best, old @best) and @rules_out(kind, sites) }
 

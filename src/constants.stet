@@ -1,6 +1,6 @@
 // Works out the values that don't depend on anything but constants. Arithmetic wraps at 32 bits,
 // and a shift uses the low five bits of its count.
-import ./bytecode { Op, Operand }
+import ./bytecode { Op, Operand, Program }
 import ./verifier { Verified }
 
 // Returns the constant that an instruction yields, if these inputs decide it. A division by zero
@@ -23,25 +23,80 @@ pub fn evaluate(op: Op, inputs: [Operand]) -> Operand? {
   }
 }
 
+// Arithmetic is known to be what its inputs evaluate to, once those that are known are filled in.
+// Nothing else is known.
+pub spec fn is_worked_out(program: Program, known: [Operand?], at: Int) -> Bool {
+  instruction = program.code.get(at) else return false
+  value = known.get(at) else return false
+  if instruction.op.role is not :arithmetic { return value is none }
+  any inputs: List<Operand> {
+    are_filled_in(inputs, program.operands_at(at), known)
+      and value == evaluate(instruction.op, inputs)
+  }
+}
+
+pub spec fn are_filled_in(inputs: [Operand], operands: [Operand], known: [Operand?]) -> Bool {
+  inputs.size == operands.size and every index, operand in operands {
+    inputs[index]
+      == if operand is :value(used) and known.get(used) is some(some(value)) {
+        value
+      } else {
+        operand
+      }
+  }
+}
+
+// The walk has worked out all that it has passed, and has left the rest alone.
+spec fn is_done_up_to(source: Verified, known: [Operand?], place: Int, end: Int) -> Bool {
+  known.size == source.program.code.size and every at, value in known {
+    if source.is_listed_before(at, place, end) {
+      is_worked_out(source.program, known, at)
+    } else {
+      value is none
+    }
+  }
+}
+
 // Returns each instruction's value, where that's a constant.
 pub fn known_values(source: Verified) -> List<Operand?> {
   claim result.size == source.program.code.size
-  claim every at, value in result {
-    value is none or source.program.code[at].op.role is :arithmetic
-  }
+  claim every at in 0..result.size { is_worked_out(source.program, result, at) }
 
   program = source.program
   var known = List<Operand?>(), inputs = List<Operand>()
   known.grow_to(program.code.size, none)
-  for id in source.dominance_order() {
-    for at in source.blocks[id].header..source.blocks[id].terminator {
+  for done, id in source.dominance_order() {
+    invariant is_done_up_to(source, known, done + 1, 0)
+
+    block = source.blocks[id]
+    prove every at in 0..program.code.size {
+      (source.place_of(at) == done + 1) == (block.header <= at <= block.terminator)
+    }
+
+    for at in block.header..block.terminator {
+      invariant is_done_up_to(source, known, done + 1, at)
+
       if program.code[at].op.role is not :arithmetic { continue }
       inputs.clear()
-      for input in program.operands_of(at) {
+      for index, input in program.operands_of(at) {
+        invariant are_filled_in(inputs, program.operands_at(at)[..index], known)
+
         inputs.push(if input is :value(used) { known[used] else input } else { input })
       }
 
+      spec earlier = known
       known[at] = evaluate(program.code[at].op, inputs)
+      prove are_filled_in(inputs, program.operands_at(at), known)
+      prove every other in 0..known.size {
+        if source.is_listed_before(other, done + 1, at) { is_worked_out(program, known, other) }
+      } by {
+        prove every operand in program.operands_at(other) { operand != :value(at) }
+        prove every old_inputs: List<Operand> {
+          if are_filled_in(old_inputs, program.operands_at(other), earlier) {
+            are_filled_in(old_inputs, program.operands_at(other), known)
+          }
+        }
+      }
     }
   }
 

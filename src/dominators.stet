@@ -48,6 +48,16 @@ pub spec fn Tree.covers(self, above: Int, below: Int) -> Bool {
     and @place(above) <= @place(below) < @place(above) + @spans[above].size
 }
 
+// `order` has the root, and then each other node once, at its place.
+pub spec fn Tree.lists_each_once(self, root: Int) -> Bool {
+  @has(root)
+    and @place(root) == 0
+    and (every node in 0..@spans.size {
+      not @has(node) or (@place(node) < @order.size and @order[@place(node)] == node)
+    })
+    and every place, node in @order { @has(node) and @place(node) == place }
+}
+
 // Nothing else is above the root, and an edge can only come under a node by leading to that node.
 // So every path from the root to a node goes through all that are above it.
 pub spec fn Tree.has_no_shortcut(self, edges: [Edge], root: Node) -> Bool {
@@ -90,6 +100,7 @@ data Visit { node: Node, parent: u32, semidominator: u32, dominator: u32 = 0 }
 
 pub fn Tree.new(node_count: Int, edges: [Edge], root: Node) -> Tree {
   claim result.has_no_shortcut(edges, root) and result.is_connected(edges, root)
+  claim result.lists_each_once(root)
 
   tree = propose(node_count, edges, root)
   if not tree.fits(edges, root) { panic("the dominators don't fit the graph") }

@@ -4,9 +4,14 @@ part of dominators
 // Each edge has to come from under its end's parent, and each node needs one from an earlier node.
 fn Tree.fits(self, edges: [Edge], root: Node) -> Bool {
   claim if result { @has_no_shortcut(edges, root) and @is_connected(edges, root) }
+  claim if result { @lists_each_once(root) }
 
   parents = @find_parents() else return false
   if not @is_reachable(root) or @spans[root].first != 0 { return false }
+  for place, node in @order {
+    if not @is_reachable(node) or @spans[node].first != place { return false }
+  }
+
   var is_entered = List.filled(@spans.size, false)
   for done, edge in edges {
     invariant is_entered.size == @spans.size

@@ -41,6 +41,25 @@ pub type Verified {
   claim is_layout(@program.code, @blocks, @block_ids)
   claim counts_edges(@program, @blocks, @program.code.size)
 
+  // `dominance_order` has each block once, and a value's definition comes before its uses there.
+  claim @dominators.lists_each_once(@blocks.size)
+    and every id in 0..@blocks.size { @dominators.has(id) }
+  claim every use in 0..@program.code.size {
+    every operand in @program.operands_at(use) {
+      if operand is :value(source) {
+        source < @program.code.size and @is_listed_before(source, @place_of(use), use)
+      }
+    }
+  }
+
+// Where an instruction's block is in the dominators' order.
+pub spec fn Verified.place_of(self, at: Int) -> Int { @dominators.place(@id_at(at)) }
+
+// The instruction is in a block before the one at this place, or in that one and before `end`.
+pub spec fn Verified.is_listed_before(self, at: Int, place: Int, end: Int) -> Bool {
+  @place_of(at) < place or (@place_of(at) == place and at < end)
+}
+
 // A program whose blocks have been found and linked, but whose instructions aren't checked yet.
 type Linked { program: Program, blocks: List<Block>, dominators: Tree, block_ids: List<BlockId> }
 
@@ -180,6 +199,7 @@ fn link_blocks(program: Program, block_ids: [BlockId], edit blocks: [Block]) -> 
     and is_layout(program.code, blocks, block_ids)
     and counts_edges(program, blocks, 0)
   claim if succeeds { counts_edges(program, blocks, program.code.size) }
+  claim if succeeds { result.lists_each_once(blocks.size) }
   claim if succeeds {
     is_layout(program.code, blocks, block_ids) and is_tree_of(program, blocks, block_ids, result)
   }

@@ -77,9 +77,10 @@ pub fn Patch.return_early(edit self, terminator: Int) { @changes[terminator] = :
 
 // Puts the block that a jump leads to in that jump's place. Nothing else may lead to the block.
 pub fn Patch.merge(edit self, jump: Int) {
+  require @source.program.code.get(jump)?.op == :jump
+  require @source.block_at(bytecode.target_of(@source.program.operands_of(jump))).incoming == 1
   proved require @source.program.operands_at(jump) is [:target(goal), ..]
     and has_one_way_in(@source.program, goal)
-  proved require @source.program.code.get(jump)?.op == :jump
   claim identical(@source, old @source) and @drops_an_instruction()
 
   operands = @source.program.operands_of(jump)

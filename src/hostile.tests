@@ -8,7 +8,7 @@ import ./cuts { Kind }
 import ./generator
 import ./passes { Pass }
 import ./plain
-import ./verifier
+import ./verifier { Verified }
 
 // Changes, drops or adds one operand, or changes one instruction's opcode or type.
 fn mutated(program: Program, edit rng: Rng) -> Program {
@@ -80,5 +80,31 @@ test "the verifier accepts exactly the programs that are well formed" (seed: u64
     } else {
       expect verifier.verify(changed) fails verifier.Defect { .. }
     }
+  }
+}
+
+// No proof says that a cut's result is well formed, and one that wasn't would stop a search.
+test "each cut of an odd program is well formed, at one site or at all of them" (seed: u64) {
+  set_time_limit(120s)
+  var rng = random.new(seed), source = generator.generate(seed, 2, 4)
+  for _ in 0..4 {
+    for _ in 0..40 {
+      source = verifier.verify(mutated(source.program, edit rng)) catch _ { continue }
+    }
+
+    var results = List<Verified>()
+    for kind in Kind.all {
+      sites = cuts.sites(source, kind)
+      for site in sites {
+        expect verifier.verify(cuts.apply(source, kind, [site])) succeeds
+      }
+
+      if not sites.is_empty() {
+        results.push(verifier.verify(cuts.apply(source, kind, sites)))
+      }
+    }
+
+    // The next round starts from a barer program, like those that a search ends with.
+    source = rng.choice(results.filter(result => result.program.code.size > 0)) else return
   }
 }

@@ -118,6 +118,19 @@ test "when the budget runs out, reduce writes the best so far" with scenarios {
   })
 }
 
+test "a candidate with another error is reported, and isn't written" with scenarios {
+  with_tool(() => {
+    input = "func @same(%n: int) -> bool\n%a: bool = eq %n, %n\nret %a\n{folds_to_zero}"
+    reduced = run_command("reduce - -p fold -v", input)
+    expect reduced.exit_code == 0 and reduced.stdout == tiny_division
+    other = "another error: bad output: 'ret' has an operand of the wrong type"
+    expect reduced.stderr.lines()[7..9] == [
+      "test 7: drop_function at 1 site leaves 4: {other}",
+      "test 8: drop_function at 1 site leaves 7: accepted",
+    ]
+  })
+}
+
 test "reduce writes nothing if the pass doesn't fail" with scenarios {
   with_tool(() => {
     expect run_command("reduce tour -p fold -o tiny")

@@ -94,3 +94,13 @@ test "the inliner's faults" {
   expect complaint(:inliner, "{caller} / {callee}{"print 0 / ".repeat(6)}ret 0")
     == "crash: the table of values overflowed"
 }
+
+// The search compares errors, and a user compares their messages.
+test "no two errors have the same message" {
+  var errors = Crash.all.map(crash => Error.crashed(crash))
+  for op in Op.all {
+    for problem in Problem.all { errors.push(:bad_output(op, problem)) }
+  }
+
+  expect Set.of(errors.map(error => error.message())).size == errors.size
+}

@@ -52,11 +52,7 @@ pub fn encode(program: Program) -> List<u8> {
   var out = copy magic[..]
   out.reserve(2 * (program.code.size + program.operands.size))
   leb128.put(edit out, u64(program.code.size))
-  for at in 0..program.code.size {
-    invariant out + code_bytes(program, at) == file_bytes(program)
-
-    put_instruction(program, at, edit out)
-  }
+  for at in 0..program.code.size { put_instruction(program, at, edit out) }
 
   out
 }
@@ -158,9 +154,6 @@ fn read_operands(bytes: [u8], edit offset: Int, at: u32, edit program: Program) 
   count = read_number(bytes, edit offset)
   for done in 0..count {
     invariant program.code.size + program.operands.size <= offset <= bytes.size
-    invariant program.code.size == at + 1 and program.code[..at] == (old program).code[..at]
-    invariant program.code[at]
-      == Instruction { ..(old program).code[at], end: program.code[at].end }
     invariant every operands: List<Operand> {
       if bytes[old offset..].starts_with(list_bytes(operands, at)) {
         count == operands.size

@@ -66,8 +66,6 @@ pub fn known_values(source: Verified) -> List<Operand?> {
   var known = List<Operand?>(), inputs = List<Operand>()
   known.grow_to(program.code.size, none)
   for done, id in source.dominance_order() {
-    invariant is_done_up_to(source, known, done + 1, 0)
-
     block = source.blocks[id]
     prove every at in 0..program.code.size {
       (source.place_of(at) == done + 1) == (block.header <= at <= block.terminator)
@@ -84,19 +82,7 @@ pub fn known_values(source: Verified) -> List<Operand?> {
         inputs.push(if input is :value(used) { known[used] else input } else { input })
       }
 
-      spec earlier = known
       known[at] = evaluate(program.code[at].op, inputs)
-      prove are_filled_in(inputs, program.operands_at(at), known)
-      prove every other in 0..known.size {
-        if source.is_listed_before(other, done + 1, at) { is_worked_out(program, known, other) }
-      } by {
-        prove every operand in program.operands_at(other) { operand != :value(at) }
-        prove every old_inputs: List<Operand> {
-          if are_filled_in(old_inputs, program.operands_at(other), earlier) {
-            are_filled_in(old_inputs, program.operands_at(other), known)
-          }
-        }
-      }
     }
   }
 

@@ -140,7 +140,6 @@ pub fn apply(source: Verified, kind: Kind, chosen: [Site]) -> Program {
 
   prove kind is :keep_major_edge | :keep_minor_edge | :return_early | :merge_block
     or (program.code[chosen[0]].op.role is not :terminator and patch.changes_at(chosen[0]))
-  prove patch.drops_an_instruction() or (patch.only_cuts_edges() and patch.changes_at(chosen[0]))
   patch.apply()
 }
 
@@ -191,11 +190,7 @@ fn merge_blocks(source: Verified, jumps: [Site], edit patch: Patch) {
     and every jump in jumps { is_site(source, :merge_block, jump) }
   claim identical(patch.source, source) and (jumps.size == 0 or patch.drops_an_instruction())
 
-  for done, jump in jumps {
-    invariant identical(patch.source, source) and (done == 0 or patch.drops_an_instruction())
-
-    patch.merge(jump)
-  }
+  for jump in jumps { patch.merge(jump) }
 }
 
 fn drop_functions(program: Program, headers: [Site], edit patch: Patch) {
@@ -248,7 +243,6 @@ fn bypass_blocks(program: Program, headers: [Site], edit patch: Patch) {
 
   var bypassed = Set<Int>(), goals = Set<Int>()
   for done, header in headers {
-    invariant identical(patch.source, old patch.source)
     invariant if done == 0 {
       bypassed.is_empty() and goals.is_empty()
     } else {
@@ -293,6 +287,7 @@ fn simplify_operands(program: Program, kind: Kind, indexes: [Site]) -> Program {
 
   var out = program
   for done, index in indexes {
+    // No operand has got longer, and the first one chosen has changed.
     invariant out.code == program.code and size.is_nowhere_longer(out.operands, program.operands)
     invariant done == 0
       or (indexes[0] < out.operands.size

@@ -14,7 +14,7 @@ fn Tree.fits(self, edges: [Edge], root: Node) -> Bool {
 
   var is_entered = List.filled(@spans.size, false)
   for done, edge in edges {
-    invariant is_entered.size == @spans.size
+    // No edge so far is a shortcut, and each node that's marked has a way in.
     invariant every earlier in edges[..done] { @is_respected_by(earlier) }
     invariant every node, entered in is_entered {
       if entered {
@@ -75,9 +75,7 @@ fn Tree.find_parents(self) -> List<u32>? {
 
   var parents = List.filled(@order.size, u32(0))
   for place in 1..@order.size {
-    invariant parents.size == @order.size
     invariant every earlier in 0..min(place, parents.size) { @is_parent(parents[earlier], earlier) }
-    invariant every earlier, parent in parents { parent <= earlier }
 
     var parent = u32(place - 1)
     while parent > 0 and @end_of(parent) <= place {

@@ -87,8 +87,6 @@ pub fn Patch.merge(edit self, jump: Int) {
   header = bytecode.target_of(operands)
   @changes[header] = :merge
   for index in 1..operands.size { @changes[header + index] = :replace(operands[index]) }
-  prove well_formed.stays_in_function(@source.program, jump)
-  prove not @may_write(header)
 }
 
 // Sends the edges into a block, which holds only a jump, straight to where that leads. The block
@@ -105,8 +103,6 @@ pub fn Patch.resolve(edit self, operand: Operand) -> Operand {
   while last is :value(at) and @changes[at] is :replace(next) { last = next }
   var link = operand
   while link is :value(at) and @changes[at] is :replace(next) {
-    invariant @has_same_plan(old self)
-
     link = next
     @changes[at] = :replace(last)
   }
@@ -188,6 +184,7 @@ fn Patch.reached_blocks(self) -> List<Bool> {
 }
 
 // Writes a block and any that are merged into it. Their operands still have the old positions.
+// `written` marks the instructions that have been passed and not dropped, and is only for proofs.
 fn Patch.write_block(
   edit self,
   header: Int,

@@ -168,8 +168,6 @@ fn Search.cut_in_batches(edit self, kinds: [Kind], observe: fn(Trial)) fails Out
       invariant @follows(old self) and @has_noted_tests()
 
       loop {
-        invariant @follows(old self) and @has_noted_tests()
-
         before = @best_size.instructions
         _ = @sweep(kind, parts, observe)
         if @best_size.instructions >= before - before / 8 { break }

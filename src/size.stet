@@ -84,9 +84,5 @@ pub proof fn simpler_operands_add_up(operands: [Operand], earlier: [Operand], en
   decreases end
   claim operands[..end] == earlier[..end] or are_simpler(operands[..end], earlier[..end])
 
-  if end > 0 {
-    simpler_operands_add_up(operands, earlier, end - 1)
-    prove operands[..end] == operands[..end - 1] + [operands[end - 1]]
-    prove earlier[..end] == earlier[..end - 1] + [earlier[end - 1]]
-  }
+  if end > 0 { simpler_operands_add_up(operands, earlier, end - 1) }
 }

@@ -147,16 +147,9 @@ fn find_blocks(program: Program) -> (List<Block>, List<BlockId>) {
   for at, instruction in program.code {
     spec open = covered(blocks, blocks.size)
 
-    invariant block_ids.size == code.size and open <= at
     invariant previous == if at == 0 { bytecode.Role.terminator } else { code[at - 1].op.role }
     invariant at == 0 or (code[0].op is :func and function == function_of(code, at - 1))
-    invariant counts_edges(program, blocks, 0)
     invariant every i in 1..at { well_formed.may_follow(code[i - 1].op, code[i].op) }
-    invariant every id, block in blocks {
-      block.header == covered(blocks, id)
-        and block.terminator < open
-        and is_block(code, block_ids, id, block)
-    }
 
     invariant every i in 0..open {
       block_ids[i] < blocks.size
@@ -224,7 +217,6 @@ fn link_blocks(program: Program, block_ids: [BlockId], edit blocks: [Block]) -> 
     proof body_has_no_edges(program, header, terminator)
     if header == function { edges.push(Edge { from: root, to: from }) }
     for index, operand in program.operands_of(terminator) {
-      invariant has_same_bounds(blocks, old blocks)
       invariant every edge in edges { is_edge(program, old blocks, edge) }
       invariant every id in 0..from { has_edges_of(program, old blocks, block_ids, id, edges) }
       invariant every block in blocks {
@@ -233,7 +225,6 @@ fn link_blocks(program: Program, block_ids: [BlockId], edit blocks: [Block]) -> 
             + well_formed.mentions(program.operands_at(terminator)[..index], block.header)
       }
 
-      invariant header != function or edges.has(Edge { from: root, to: from })
       invariant every earlier in program.operands_at(terminator)[..index] {
         if earlier is :target(goal) {
           goal < program.code.size

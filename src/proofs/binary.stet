@@ -10,10 +10,7 @@ proof fn same_number(first: Int, first_rest: [u8], second: Int, second_rest: [u8
   decreases first
   claim first == second and first_rest == second_rest
 
-  prove (leb128.encoding(first) + first_rest)[0] == (leb128.encoding(second) + second_rest)[0]
-
   if first >= 128 {
-    prove leb128.encoding(first / 128) + first_rest == (leb128.encoding(first) + first_rest)[1..]
     same_number(first / 128, first_rest, second / 128, second_rest)
   }
 }
@@ -41,7 +38,6 @@ proof fn same_operands(
       operand_code(second[0], at),
       operand_bytes(second[1..], at) + second_rest,
     )
-    prove first[0] == second[0]
     same_operands(at, first[1..], first_rest, second[1..], second_rest)
   }
 }
@@ -64,11 +60,6 @@ proof fn same_code(first: Program, second: Program, at: Int) {
     right = second.operands[second.code[at].start..second.code[at].end]
     left_rest = code_bytes(first, at + 1)
     right_rest = code_bytes(second, at + 1)
-    prove code_bytes(first, at)[0] == code_bytes(second, at)[0]
-    prove first.code[at].op == second.code[at].op
-      and first.code[at].yields == second.code[at].yields
-    prove code_bytes(first, at)[1..] == list_bytes(left, at) + left_rest
-    prove code_bytes(second, at)[1..] == list_bytes(right, at) + right_rest
     same_number(
       left.size,
       operand_bytes(left, at) + left_rest,
@@ -76,7 +67,6 @@ proof fn same_code(first: Program, second: Program, at: Int) {
       operand_bytes(right, at) + right_rest,
     )
     same_operands(at, left, left_rest, right, right_rest)
-    prove first.code[at] == second.code[at]
     same_code(first, second, at + 1)
   }
 }

@@ -59,7 +59,6 @@ proof fn enters_once(patch: Patch, jump: Int, written: [Bool], started: Int) {
 
   if program.operands_at(jump) is [:target(header), ..]
       and patch.changes.get(header) is some(:merge) {
-    prove well_formed.stays_in_function(program, jump)
     prove leads_to(program, jump, header)
     id = patch.source.id_at(header)
     prove patch.source.blocks[id].header == header and patch.source.id_at(header + 1) == id
@@ -67,7 +66,6 @@ proof fn enters_once(patch: Patch, jump: Int, written: [Bool], started: Int) {
       other == jump or not leads_to(program, other, header)
     } by {
       if other < written.size and leads_to(program, other, header) {
-        prove program.code[other].op.role is :terminator
         edges_add_up(program, header, min(jump, other), max(jump, other), program.code.size)
       }
     }
@@ -118,8 +116,6 @@ proof fn operands_add_up(program: Program, at: Int) {
     (operands_up_to(program, at), program.operands_at(at), operands_up_to(program, at + 1))
   claim after.size == before.size + own.size
   claim references_in(after) == references_in(before) + references_in(own)
-
-  prove after == before + own
 }
 
 proof fn has_an_edge(source: Verified, at: Int) {
@@ -131,8 +127,6 @@ proof fn has_an_edge(source: Verified, at: Int) {
   claim if op is :branch { operands.get(1) is some(:target(_)) }
 
   prove well_formed.is_typed(source.program, at)
-  prove if op is :jump { bytecode.is_reference(operands[0]) }
-  prove if op is :branch { bytecode.is_reference(operands[1]) }
 }
 
 proof fn skipping_keeps_under(patch: Patch, out: Program, start: Int, end: Int) {
@@ -142,7 +136,6 @@ proof fn skipping_keeps_under(patch: Patch, out: Program, start: Int, end: Int) 
 
   if start < end {
     skipping_keeps_under(patch, out, start, end - 1)
-    operands_add_up(patch.source.program, end - 1)
     has_an_edge(patch.source, end - 1)
   }
 }

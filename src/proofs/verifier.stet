@@ -129,29 +129,7 @@ proof fn is_on_path(linked: Linked, definition: Int, path: Path, use: Int, step:
   decreases step
   claim path.steps[..step].has(definition)
 
-  prove step > 0
-
-  if path.steps[step - 1] != definition {
-    stays_above(linked, definition, path.steps[step - 1], path.steps[step])
-    is_on_path(linked, definition, path, use, step - 1)
-  }
-}
-
-proof fn stays_above(linked: Linked, definition: Int, from: Int, to: Int) {
-  require linked.has_sound_flow() and leads_to(linked.program, from, to)
-  require linked.is_above(definition, to) and from != definition
-  claim linked.is_above(definition, from)
-
-  if linked.program.code[from].op.role is :terminator {
-    prove linked.blocks[linked.block_ids[from]].terminator == from
-    prove linked.blocks[linked.block_ids[to]].header == to
-    prove linked.dominators.is_respected_by(Edge {
-      from: linked.block_ids[from],
-      to: linked.block_ids[to],
-    })
-  } else {
-    prove linked.block_ids[from] == linked.block_ids[to]
-  }
+  if path.steps[step - 1] != definition { is_on_path(linked, definition, path, use, step - 1) }
 }
 
 // A path to an instruction comes through the one above, or from a block that's earlier in the tree.
@@ -163,7 +141,6 @@ proof fn has_path(linked: Linked, at: Int) {
   Linked { program, blocks, dominators, block_ids } = linked
   id = block_ids[at]
   if at != blocks[id].header {
-    prove block_ids[at - 1] == id
     has_path(linked, at - 1)
     goes_on(program, at - 1, at)
   } else if is_entry(program, blocks[id]) {
@@ -175,9 +152,7 @@ proof fn has_path(linked: Linked, at: Int) {
         well_formed.is_reached(program, at)
       }
     } by {
-      prove block_ids[blocks[earlier].terminator] == earlier
       has_path(linked, blocks[earlier].terminator)
-      goes_on(program, blocks[earlier].terminator, at)
     }
   }
 }

@@ -11,7 +11,7 @@
 3. A candidate is only accepted if it's smaller, so I never get back more than I gave.
 4. If I'm told that the example is minimal, no single cut makes it smaller and keeps the error.
 5. No candidate is tested twice, and no more are tested than my budget allows.
-6. The file that I give as the input is never changed, and a program means the same after it's written and read back.
+6. The file that I name or redirect as the input is never changed, and a program means the same after it's written and read back.
 
 ## Other rules
 - The first run of the pass, on the input, isn't charged to the budget. Nor is a candidate that was rejected before.

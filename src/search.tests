@@ -70,3 +70,10 @@ test "a long sum that has to come to zero is shortened" {
   (search, ending) = reduced("{text} / %ratio: int = div 7, %v300 / ret %ratio", :fold, budget: 100)
   expect ending == :minimal and search.best.program.code.size == 4
 }
+
+test "a long sum is shortened though it starts from a value less itself" {
+  var text = "func @f(%n: int) -> int / %zero: int = sub %n, %n / %v0: int = sub %zero, 300"
+  for step in 1..=300 { text.add(" / %v{step}: int = add %v{step - 1}, 1") }
+  (search, ending) = reduced("{text} / %ratio: int = div 7, %v300 / ret %ratio", :fold, budget: 200)
+  expect ending == :minimal and search.best.program.code.size == 4
+}

@@ -1,5 +1,6 @@
 import random
 import ./generator
+import ./passes { Pass }
 import ./samples
 
 // Cuts follow each other, so that they meet the bare programs that a search ends up with.
@@ -94,4 +95,12 @@ test "a result can become the constant that it works out to" {
       "{head} %a: int = add 2, 3 / %c: int = add 20, %n / ret %c",
     ],
   )
+}
+
+// Otherwise a failure could depend on a long chain that no cut shortens.
+test "known_result can do all that fold does to arithmetic" (seed: u64) {
+  source = generator.generate(seed, 20, 1)
+  chosen = sites(source, :known_result)
+  cut = if chosen.is_empty() { source.program } else { apply(source, :known_result, chosen) }
+  expect cut == Pass.fold.run(source, is_faulty: false)
 }

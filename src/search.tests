@@ -77,3 +77,40 @@ test "a long sum is shortened though it starts from a value less itself" {
   (search, ending) = reduced("{text} / %ratio: int = div 7, %v300 / ret %ratio", :fold, budget: 200)
   expect ending == :minimal and search.best.program.code.size == 4
 }
+
+// Ways to pass a value on, which fold sees through.
+type Link = move | select_true | select_false
+
+type Links = List<Link> where it.size > 0
+
+// fold only fails on these programs if it follows the whole chain. That's of links, and then, for
+// the crash, of sums that start where the chain's two ends cancel out.
+test "a chain that fold follows takes far fewer tests than it has steps" (
+  links: Links,
+  cancel: Bool?,
+) {
+  set_time_limit(120s)
+  steps = 500
+  var text = "func @f(%n: int) -> bool / %v0: int = mul %n, %n"
+  for step in 0..steps {
+    link = match links[step % links.size] {
+      :move => "copy %v{step}"
+      :select_true => "select true, %v{step}, 3"
+      :select_false => "select false, 3, %v{step}"
+    }
+
+    text.add(" / %v{step + 1}: int = {link}")
+  }
+
+  if cancel is some(by_xor) {
+    text.add(" / %zero: int = {if by_xor { "xor" } else { "sub" }} %v0, %v{steps}")
+    text.add(" / %s0: int = sub %zero, {steps}")
+    for step in 0..steps { text.add(" / %s{step + 1}: int = add %s{step}, 1") }
+    text.add(" / %ratio: int = div 7, %s{steps} / ret true")
+  } else {
+    text.add(" / %same: bool = eq %v0, %v{steps} / ret %same")
+  }
+
+  (search, ending) = reduced(text, :fold, budget: 250)
+  expect ending == :minimal and search.best.program.code.size <= 5
+}

@@ -1,14 +1,16 @@
-// Works out the values that don't depend on anything but constants. Arithmetic wraps at 32 bits,
-// and a shift uses the low five bits of its count.
+// Works out the results that are known without running the program: as a constant, or as an earlier
+// value. Arithmetic wraps at 32 bits, and a shift uses the low five bits of its count.
 import ./bytecode { Op, Operand, Program }
 import ./verifier { Verified }
 
-// Returns the constant that an instruction yields, if these inputs decide it. A division by zero
-// yields none.
+// Returns the constant or the input that an instruction yields, if these inputs decide it. A
+// division by zero yields none.
 pub fn evaluate(op: Op, inputs: [Operand]) -> Operand? {
   match (op, inputs) {
-    (:move, [only]) => if only is :value(_) { none } else { only }
-    (:select, [:bool(condition), _, _]) => evaluate(:move, [inputs[if condition { 1 } else { 2 }]])
+    (:move, [only]) => only
+    (:select, [:bool(condition), if_true, if_false]) => if condition { if_true } else { if_false }
+    (:subtract | :bit_xor, [left, right]) if left == right => :int(0)
+    (:equal, [left, right]) if left == right => :bool(true)
     (:invert, [:bool(truth)]) => :bool(not truth)
     (:add, [:int(left), :int(right)]) => :int(left +% right)
     (:subtract, [:int(left), :int(right)]) => :int(left -% right)
@@ -57,7 +59,7 @@ spec fn is_done_up_to(source: Verified, known: [Operand?], place: Int, end: Int)
   }
 }
 
-// Returns each instruction's value, where that's a constant.
+// Returns what each instruction works out to, if anything.
 pub fn known_values(source: Verified) -> List<Operand?> {
   claim result.size == source.program.code.size
   claim every at in 0..result.size { is_worked_out(source.program, result, at) }

@@ -11,6 +11,14 @@ test evaluate {
   :less, [:int(3), :int(3)]                   => :bool(false)
   :invert, [:bool(true)]                      => :bool(false)
   :select, [:bool(false), :value(1), :int(4)] => :int(4)
-  :select, [:bool(true), :value(1), :int(4)]  => none
+  :select, [:bool(true), :value(1), :int(4)]  => :value(1)
+  :select, [:value(2), :value(1), :int(4)]    => none
+  :move, [:value(1)]                          => :value(1)
+  :subtract, [:value(1), :value(1)]           => :int(0)
+  :subtract, [:value(1), :value(2)]           => none
+  :bit_xor, [:value(1), :value(1)]            => :int(0)
+  :equal, [:value(1), :value(1)]              => :bool(true)
+  :equal, [:value(1), :value(2)]              => none
+  :equal, [:int(3), :int(4)]                  => :bool(false)
   :add, [:value(1), :int(0)]                  => none
 }

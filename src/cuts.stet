@@ -14,7 +14,7 @@ pub table Kind    | summary: Str {
   keep_major_edge | "collapse a branch to the side that leads to more blocks"
   return_early    | "return 0 or false in place of a jump or a branch"
   zero_result     | "drop a print, or use 0 or false for a result or a parameter"
-  known_result    | "use the constant that a result works out to"
+  known_result    | "use the constant or the value that a result works out to"
   keep_minor_edge | "collapse a branch to its other side"
   merge_block     | "merge a block into the only jump that leads to it"
   bypass_block    | "drop a block that only jumps to another"

@@ -32,14 +32,9 @@ pub fn run(source: Verified, is_faulty: Bool) -> Program fails Crash {
 
 fn simplify(op: Op, inputs: [Operand], is_faulty: Bool) -> Operand? fails Crash {
   match (op, inputs) {
-    (:move, [only]) => only
-    (:select, [:bool(condition), if_true, if_false]) => if condition { if_true } else { if_false }
     (:divide, [:int(_), :int(0)]) => fail :division_by_zero
-    (:subtract | :bit_xor, [left, right]) if left == right => :int(0)
     // Fault: this gives C's truth value, which is an int.
-    (:equal, [:value(left), :value(right)]) if left == right => {
-      if is_faulty { :int(1) } else { :bool(true) }
-    }
+    (:equal, [:value(left), :value(right)]) if is_faulty and left == right => :int(1)
     else => constants.evaluate(op, inputs)
   }
 }

@@ -31,6 +31,9 @@ for command in 'reduce --pass cse' 'convert --binary'; do
   refuses $command big >> big
   refuses $command - < big >> big
 done
+refuses run big --pass cse >> big
+"$PROGRAM" reduce big --pass cse -o tiny 2>> big || true
+cmp before big
 
 # Other redirections still work, even if both streams are one device, as they are at a terminal.
 "$PROGRAM" reduce - --pass cse -o tiny < big

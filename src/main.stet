@@ -65,6 +65,9 @@ const verdict_code: u8 = 1
 const trouble_code: u8 = 2
 const out_of_budget_code: u8 = 3
 
+// No command reads a file that it would go on to print to.
+claim before load(file) { refuse_overwriting(file: file) returned _ }
+
 // Only `save` writes a file, and only to an output that was compared with the input.
 claim never uses files except [files.read, save]
 

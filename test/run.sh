@@ -28,13 +28,22 @@ for command in 'reduce --pass cse' 'convert --binary'; do
   refuses $command - -o big < big
   refuses $command - -o link < big
   refuses $command - -o big <> big
-  refuses $command big >> big
-  refuses $command - < big >> big
 done
-refuses run big --pass cse >> big
-"$PROGRAM" reduce big --pass cse -o tiny 2>> big || true
-cmp before big
 
-# Other redirections still work, even if both streams are one device, as they are at a terminal.
+# Nor can any command that reads a file print to it, on either stream. If the refusal itself would
+# go there, the exit code is all that it can give.
+for command in 'reduce --pass cse' 'convert --binary' 'run --pass cse'; do
+  for input in big link '- < big'; do
+    for printing in '>> big' '1<> twin'; do eval "refuses $command $input $printing"; done
+    for printing in '2>> big' '2<> twin' '>> big 2>&1'; do
+      code=0
+      eval '"$PROGRAM"' "$command $input > /dev/null $printing" || code=$?
+      [ "$code" = 2 ]
+      cmp before big
+    done
+  done
+done
+
+# Other redirections still work, even if all the streams are one device, as they are at a terminal.
 "$PROGRAM" reduce - --pass cse -o tiny < big
-"$PROGRAM" convert - < /dev/null > /dev/null
+"$PROGRAM" convert - < /dev/null > /dev/null 2>&1

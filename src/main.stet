@@ -60,6 +60,9 @@ Generate is cli.Cli { out as "-o --out FILE" }
 // Why a command couldn't do its work, in words for the user.
 data Trouble { message: Text }
 
+// Standard error is the input file, so even a message would change it.
+data NowhereToReport {}
+
 // The exit codes. The first is for a pass that fails in `run`, or that doesn't in `reduce`.
 const verdict_code: u8 = 1
 const trouble_code: u8 = 2
@@ -111,15 +114,16 @@ fn save(verified: Verified, out: cli.File?, is_binary: Bool) {
   io.save_or_print(out?.path(), add => add(bytes))
 }
 
-// The shell may have redirected either stream to the file that the other side uses.
+// The shell may have redirected any stream to the file that the other side uses.
 fn refuse_overwriting(file: cli.FileOrDash, out: cli.File?) {
   input: Path = file.path() else "/dev/stdin"
   output: Path = out?.path() else "/dev/stdout"
-  if not io.is_same_file(input, output) { return }
 
-  // A terminal or a socket can be both streams, and loses nothing by it.
+  // A terminal or a socket can be all the streams, and loses nothing by it.
+  is_file = io.stat(input)?.kind == :file
+  if is_file and io.is_same_file(input, "/dev/stderr") { fail NowhereToReport {} }
   are_both_named = file.path() is not none and out is not none
-  if are_both_named or io.stat(input)?.kind == :file {
+  if (is_file or are_both_named) and io.is_same_file(input, output) {
     fail Trouble { message: "the output would overwrite the input" }
   }
 }
@@ -204,6 +208,7 @@ fn report_trial(trial: Trial, wanted: passes.Error) {
 }
 
 fn run_pass(file: cli.FileOrDash, pass: Pass) -> u8 {
+  refuse_overwriting(file, out: none)
   error = pass.error_on(load(file))
   Console.print("{pass.name}: {error?.message() else "ok"}")
   if error is none { 0 } else { verdict_code }
@@ -263,6 +268,7 @@ fn main() -> u8 {
     match e {
       Trouble(trouble) =>
         io.report(trouble_code, "whittle: {system.unquoted_line(trouble.message)}")
+      NowhereToReport(_) => trouble_code
       io.Error(error) => io.report(trouble_code, "whittle: {error}")
     }
   }

@@ -47,3 +47,8 @@ done
 # Other redirections still work, even if all the streams are one device, as they are at a terminal.
 "$PROGRAM" reduce - --pass cse -o tiny < big
 "$PROGRAM" convert - < /dev/null > /dev/null 2>&1
+
+# A verdict that's lost on a full disk isn't taken for one that was given.
+code=0
+"$PROGRAM" run big --pass cse > /dev/full || code=$?
+[ "$code" = 2 ]

@@ -78,6 +78,9 @@ claim before save(_, out, _) {
   every load(file) returned _ { refuse_overwriting(file, out) returned _ }
 }
 
+// A print to the Console can't fail, and so would lose output quietly.
+claim never uses Console except [cli.read, cli.report, io.save_or_print, io.with_stdout]
+
 // Claims count the pass's runs by `error_on`, so there mustn't be another way to run it.
 claim never uses Pass.run except [Pass.error_on]
 

@@ -48,7 +48,11 @@ done
 "$PROGRAM" reduce - --pass cse -o tiny < big
 "$PROGRAM" convert - < /dev/null > /dev/null 2>&1
 
-# A verdict that's lost on a full disk isn't taken for one that was given.
-code=0
-"$PROGRAM" run big --pass cse > /dev/full || code=$?
-[ "$code" = 2 ]
+# Each command says so if its output is lost, whatever it would have exited with.
+for command in 'run big --pass cse' 'run tiny --pass dce' 'reduce big --pass cse' 'convert big' \
+    passes cuts generate; do
+  code=0
+  "$PROGRAM" $command > /dev/full 2> err || code=$?
+  [ "$code" = 2 ]
+  grep -q 'the disk is full' err
+done

@@ -20,6 +20,7 @@
 - A count of instructions includes each function's and block's header, and each parameter.
 - No function is special, so any can be dropped, and an empty program is well formed.
 - The output may not be the input file, even by a link or a redirection, as in `- -o f < f` or `f >> f`. Nor may standard error, and then the exit code is 2 with no message. A mistake in the command line is still reported there, since the input isn't known yet.
+- If `--help` can't be printed, the exit code is 101. If the reader of standard output has gone, as after `| head`, it's 141.
 - An input file has to be under 4 GiB, since positions have 32 bits.
 - The same input, pass and budget always give the same example.
 - Nothing is written if a run is interrupted, and rejected candidates aren't remembered from one run to the next.

@@ -213,17 +213,17 @@ fn report_trial(trial: Trial, wanted: passes.Error) {
 fn run_pass(file: cli.FileOrDash, pass: Pass) -> u8 {
   refuse_overwriting(file, out: none)
   error = pass.error_on(load(file))
-  Console.print("{pass.name}: {error?.message() else "ok"}")
+  io.with_stdout(add => add("{pass.name}: {error?.message() else "ok"}\n"))
   if error is none { 0 } else { verdict_code }
 }
 
 fn list_passes() -> u8 {
-  for pass in Pass.all { Console.print("{pass.name.pad_end(8)}{pass.summary}") }
+  io.with_stdout(add => for pass in Pass.all { add("{pass.name.pad_end(8)}{pass.summary}\n") })
   0
 }
 
 fn list_cuts() -> u8 {
-  for kind in Kind.all { Console.print("{kind.name.pad_end(17)}{kind.summary}") }
+  io.with_stdout(add => for kind in Kind.all { add("{kind.name.pad_end(17)}{kind.summary}\n") })
   0
 }
 

@@ -146,6 +146,13 @@ test "reduce doesn't overwrite its input" with scenarios {
   })
 }
 
+test "reduce finds a bad output before it searches" with scenarios {
+  with_tool(() => {
+    expect run_command("reduce - -p fold -o nowhere/tiny", input: folds_to_zero)
+      == refusal("\"nowhere/tiny\": no such file or folder")
+  })
+}
+
 test "whatever fails, the output is written whole or not at all" with scenarios {
   with_tool(() => check_all_or_nothing("reduce - -p fold -o tiny", input: folds_to_zero))
 }

@@ -56,3 +56,28 @@ for command in 'run big --pass cse' 'run tiny --pass dce' 'reduce big --pass cse
   [ "$code" = 2 ]
   grep -q 'the disk is full' err
 done
+
+# No test is spent on a search whose result has nowhere to go. Only the refusal is printed.
+mkdir folder
+ln -s nowhere/tiny dangling
+ln -s loop loop
+for out in nowhere/tiny folder folder/ new/ big/tiny dangling loop /proc/tiny "$(printf %0300d 0)"; do
+  code=0
+  "$PROGRAM" reduce big --pass cse --verbose -o "$out" 2> err || code=$?
+  [ "$code" = 2 ]
+  if grep -E '^(cse:|test )' err; then exit 1; fi
+done
+
+# Looking at the output first leaves no trace, and doesn't end a pipe before the example is in it.
+echo kept > folder/old
+"$PROGRAM" reduce tiny --pass dce -o folder/old || [ $? = 1 ]
+"$PROGRAM" reduce tiny --pass dce -o folder/new || [ $? = 1 ]
+[ "$(ls -A folder)" = old ]
+[ "$(cat folder/old)" = kept ]
+mkfifo pipe
+timeout 60 cat pipe > piped &
+timeout 60 "$PROGRAM" reduce big --pass cse -o pipe
+wait
+cmp tiny piped
+"$PROGRAM" reduce big --pass cse -o /dev/stdout > printed
+cmp tiny printed

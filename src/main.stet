@@ -71,8 +71,9 @@ const out_of_budget_code: u8 = 3
 // No command reads a file that it would go on to print to.
 claim before load(file) { refuse_overwriting(file: file) returned _ }
 
-// Only `save` writes a file, and only to an output that was compared with the input.
-claim never uses files except [files.read, save]
+// Only `save` writes a file, and only to an output that was compared with the input. `try_output`
+// starts to, but never finishes.
+claim never uses files except [files.read, save, try_output]
 
 claim before save(_, out, _) {
   every load(file) returned _ { refuse_overwriting(file, out) returned _ }
@@ -115,6 +116,19 @@ fn save(verified: Verified, out: cli.File?, is_binary: Bool) {
   program = verified.program
   bytes = if is_binary { binary.encode(program) } else { assembly.print(program).into_bytes() }
   io.save_or_print(out?.path(), add => add(bytes))
+}
+
+data Abandoned {}
+
+// Fails if the output can't be written, by starting a save and abandoning it. A pipe or a device is
+// left alone, since its reader would take that for the end.
+fn try_output(out: cli.File?) {
+  claim io.save_or_print never returned _
+  claim never uses files except [files.read, io.save_or_print]
+
+  path = out?.path() else return
+  if io.stat(path) is some(stat) and stat.kind is not :file | :folder { return }
+  io.save_or_print(path, _ => fail Abandoned {}) catch Abandoned(_) {}
 }
 
 // The shell may have redirected any stream to the file that the other side uses.
@@ -166,12 +180,16 @@ fn reduce(file: cli.FileOrDash, options: Reduce) -> u8 {
     every Pass.error_on(_, tested) returned _ { tested.program != next.program }
   }
 
+  // No work is done for an output that hasn't been tried.
+  claim before Pass.error_on(_, _) { try_output(options.out) returned _ }
+
   // It only gives up if the pass doesn't fail.
   claim if succeeds and result != 0 and result != out_of_budget_code {
     result == verdict_code and any load(_) returned input { options.pass.error_on(input) is none }
   }
 
   refuse_overwriting(file, options.out)
+  try_output(options.out)
   input = load(file)
   input_size = input.program.code.size
   var search = Search.start(input, options.pass, options.budget) else {

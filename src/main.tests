@@ -160,3 +160,11 @@ test "whatever fails, the output is written whole or not at all" with scenarios 
 test "cuts lists each kind" with scenarios {
   with_tool(() => expect run_command("cuts").stdout.lines().size == Kind.all.size)
 }
+
+test "reduce doesn't advise a run that would only repeat this one" with scenarios {
+  with_tool(() => {
+    first = run_command("reduce - -p fold --budget 2", input: folds_to_zero)
+    expect run_command("reduce - -p fold --budget 2", input: first.stdout) == first
+    expect first.stderr.lines().last() != "the budget ran out: reduce the output again to go on"
+  })
+}

@@ -168,3 +168,21 @@ test "reduce doesn't advise a run that would only repeat this one" with scenario
     expect first.stderr.lines().last() != "the budget ran out: reduce the output again to go on"
   })
 }
+
+test "following the advice ends in a minimal example" (first_budget: u8) with scenarios {
+  set_time_limit(120s)
+  with_tool(() => {
+    var program = copy folds_to_zero, budget = Int(first_budget) % 40
+    for _ in 0..10 {
+      reduced = run_command("reduce - -p fold --budget {budget}", input: program)
+      program = reduced.stdout
+      if reduced.exit_code == 0 { return }
+      expect reduced.exit_code == 3
+      if reduced.stderr.cut_text("--budget ").1 is some(advised) {
+        budget = advised.trim().to_int() else panic("the advice ends with a number")
+      }
+    }
+
+    panic("ten runs weren't enough")
+  })
+}

@@ -212,7 +212,9 @@ fn reduce(file: cli.FileOrDash, options: Reduce) -> u8 {
       0
     }
     :out_of_budget => {
-      io.print_error("the budget ran out: reduce the output again to go on")
+      // With the same budget, the next run might only repeat this one's tests.
+      larger = max(2 * options.budget, 1)
+      io.print_error("the budget ran out: to go on, reduce the output with --budget {larger}")
       out_of_budget_code
     }
   }

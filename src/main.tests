@@ -105,7 +105,7 @@ test "when the budget runs out, reduce writes the best so far" with scenarios {
       test 1: drop_function at 1 site leaves 0: no failure
       test 2: zero_result at 5 sites leaves 2: no failure
       7 -> 7 instructions in 2 tests, and 0 saved by remembering
-      the budget ran out: reduce the output again to go on
+      the budget ran out: to go on, reduce the output with --budget 4
 
       """
     expect run_command("reduce - -p fold --budget 2 -v -o part", input: folds_to_zero)
@@ -165,7 +165,8 @@ test "reduce doesn't advise a run that would only repeat this one" with scenario
   with_tool(() => {
     first = run_command("reduce - -p fold --budget 2", input: folds_to_zero)
     expect run_command("reduce - -p fold --budget 2", input: first.stdout) == first
-    expect first.stderr.lines().last() != "the budget ran out: reduce the output again to go on"
+    expect first.stderr.lines().last()
+      == "the budget ran out: to go on, reduce the output with --budget 4"
   })
 }
 
@@ -178,9 +179,8 @@ test "following the advice ends in a minimal example" (first_budget: u8) with sc
       program = reduced.stdout
       if reduced.exit_code == 0 { return }
       expect reduced.exit_code == 3
-      if reduced.stderr.cut_text("--budget ").1 is some(advised) {
-        budget = advised.trim().to_int() else panic("the advice ends with a number")
-      }
+      advised = reduced.stderr.cut_text("--budget ").1 else panic("the advice names a budget")
+      budget = advised.trim().to_int() else panic("the advice ends with a number")
     }
 
     panic("ten runs weren't enough")

@@ -5,7 +5,7 @@ set -eu
 "$PROGRAM" generate --functions 200 -o big
 "$PROGRAM" convert big --binary | "$PROGRAM" convert - | diff big -
 
-# A minimal example can't be reduced any further.
+# Reducing this minimal example again changes nothing.
 "$PROGRAM" reduce - --pass cse < big > tiny
 "$PROGRAM" reduce tiny --pass cse | diff tiny -
 

@@ -1,11 +1,7 @@
 # Notes
 
 ## Open questions
-- SPEC.md doesn't say what "smaller" is. Here it's fewer instructions, then fewer operands, then fewer operands that aren't constants, and then shorter constants.
-- SPEC.md doesn't say when two errors are the same. Here they are if their messages are, and no message has a position or a name in it, since every cut changes those.
-- SPEC.md doesn't say what a failure of a pass is. Here it's a crash, or output that isn't well formed. Nothing runs the bytecode, so wrong code that's well formed isn't a failure.
-- SPEC.md asks for a tiny example, but only promises that no single cut shrinks it. If `cse` fails only because two chains of 200 multiplications are equal, the minimal example has 408 instructions. A cut that shortens both at once would help, and there's none. Is one wanted?
-- SPEC.md doesn't say whether `-o` may replace a file. Here it does, so `cat f | whittle reduce - -p cse -o f` replaces f, since a pipe doesn't show where its data came from. The alternative is to refuse any file that exists, without a `--force`.
+- The ticket says that recursion has no limit but the steps, and that no program may crash whittle. A deep run needs memory in proportion to its steps, which is no trouble at the default. With `--steps` in the billions, an endless recursion can use up the machine's memory first. Should that have a limit of its own?
 
 ## Rules that must always hold
 1. The pass is never given a program that isn't well formed.
@@ -14,17 +10,29 @@
 4. If I'm told that the example is minimal, no single cut makes it smaller and keeps the error.
 5. No candidate is tested twice, and no more are tested than my budget allows.
 6. The file that I name or redirect as the input is never changed, and a program means the same after it's written and read back.
+7. An example of wrong code returns when I `exec` it with the same steps. Shrinking never trades my bug for a program that itself divides by zero or doesn't end.
+8. With its faults turned off, no pass is ever accused of wrong code.
+9. No program, however it loops or recurses, crashes or hangs whittle.
+10. Looking for wrong code costs a crash or bad output nothing: they shrink to the same examples as they would without it, in the same tests, and no slower.
 
 ## Other rules
+- "Smaller" is fewer instructions, then fewer operands, then fewer operands that aren't constants, and then shorter constants.
+- Two errors are the same if their messages are. No message has a position or a name in it, since every cut changes those.
+- No cut shortens two matching chains at once.
+- `-o` may replace a file.
+- A step is counted before its instruction runs, so a `div` by zero that's one step past the limit runs out of steps. `--steps 0` is allowed.
+- While a crash or bad output is shrunk, no candidate is run. So `-v` says "no failure" of one that has wrong code.
+- The value that a result or a parameter last had is the last that it was given, in any call, in the run of the program before the pass. One that was never given any has none. That run isn't a test.
+- `peephole` only matches a constant that's written as the second input, so it leaves `mul 2, X` alone.
 - The first run of the pass, on the input, isn't charged to the budget. Nor is a candidate that was rejected before.
 - If a pass's output has several defects, its error is the first that the verifier finds.
 - Names and comments aren't kept. Functions, blocks and values are numbered in order.
 - A name is made of ASCII letters, digits, `_`, `.` and `-`, so `func @f -> int` needs its space before the arrow.
 - A count of instructions includes each function's and block's header, and each parameter.
-- No function is special, so any can be dropped, and an empty program is well formed.
+- Any function can be dropped, and an empty program is well formed. If the first is dropped, a run starts at the next.
 - The output may not be the input file, even by a link or a redirection, as in `- -o f < f` or `f >> f`. Nor may standard error, and then the exit code is 2 with no message. A mistake in the command line is still reported there, since the input isn't known yet.
 - An `-o` that's a pipe or a device isn't tried before the search, and a full disk is only found after it. Then the example is lost.
 - If `--help` can't be printed, the exit code is 101. If the reader of standard output has gone, as after `| head`, it's 141.
 - An input file has to be under 4 GiB, since positions have 32 bits.
-- The same input, pass and budget always give the same example.
+- The same input, pass, budget and steps always give the same example.
 - Nothing is written if a run is interrupted, and rejected candidates aren't remembered from one run to the next.

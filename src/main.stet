@@ -6,6 +6,7 @@ import ./assembly
 import ./binary
 import ./cuts { Kind }
 import ./generator
+import ./machine
 import ./passes { Pass }
 import ./search { Search, Trial }
 import ./size
@@ -17,10 +18,13 @@ data Whittle { command: Command }
 type Command =
   | reduce(file: cli.FileOrDash, Reduce)    // shrink a program that makes a pass fail
   | run(file: cli.FileOrDash, Run)          // say whether a pass fails on a program
+  | exec(file: cli.FileOrDash, Exec)        // run a program
   | passes                                  // list the passes
   | cuts                                    // list the kinds of cut
   | convert(file: cli.FileOrDash, Convert)  // write a program as text or as binary
   | generate(Generate)                      // write a random program
+
+const default_steps = 10_000_000
 
 data Reduce {
   pass: Pass,             // the pass that fails
@@ -32,6 +36,10 @@ data Reduce {
 
 data Run {
   pass: Pass,  // the pass to run
+}
+
+data Exec {
+  steps: Size = default_steps,  // stop after N steps
 }
 
 data Convert {
@@ -63,7 +71,8 @@ data Trouble { message: Text }
 // Standard error is the input file, so even a message would change it.
 data NowhereToReport {}
 
-// The exit codes. The first is for a pass that fails in `run`, or that doesn't in `reduce`.
+// The exit codes. The first is for a pass that fails in `run`, or that doesn't in `reduce`, and for
+// a program that doesn't return in `exec`.
 const verdict_code: u8 = 1
 const trouble_code: u8 = 2
 const out_of_budget_code: u8 = 3
@@ -257,6 +266,19 @@ fn run_pass(file: cli.FileOrDash, pass: Pass) -> u8 {
   if error is none { 0 } else { verdict_code }
 }
 
+fn exec(file: cli.FileOrDash, options: Exec) -> u8 {
+  refuse_overwriting(file, out: none)
+  source = load(file)
+  var code = verdict_code
+  io.with_stdout(add => {
+    outcome = machine.run(source, options.steps, number => add("{number}\n"))
+    add("{outcome.message()}\n")
+    if outcome is :returns(_) { code = 0 }
+  })
+
+  code
+}
+
 fn list_passes() -> u8 {
   io.with_stdout(add => for pass in Pass.all { add("{pass.name.pad_end(8)}{pass.summary}\n") })
   0
@@ -283,6 +305,7 @@ fn dispatch(command: Command) -> u8 {
   match command {
     :reduce(file, options) => reduce(file, options)
     :run(file, options) => run_pass(file, options.pass)
+    :exec(file, options) => exec(file, options)
     :passes => list_passes()
     :cuts => list_cuts()
     :convert(file, options) => convert(file, options)

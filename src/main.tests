@@ -186,3 +186,53 @@ test "following the advice ends in a minimal example" (first_budget: u8) with sc
     panic("ten runs weren't enough")
   })
 }
+
+const swaps = """
+  func @main(%unused: bool) -> int
+    jump ^loop(1, 2147483647, 0)
+  ^loop(%a: int, %b: int, %i: int):
+    print %a
+    %next: int = add %i, 1
+    %more: bool = lt %next, 3
+    branch %more, ^loop(%b, %a, %next), ^done
+  ^done:
+    %r: int = call @half_of_sum(%b, 8)
+    print %r
+    ret %r
+
+  func @half_of_sum(%x: int, %y: int) -> int
+    %s: int = add %x, %y
+    %h: int = div %s, 2
+    ret %h
+  """
+
+test "exec writes what's printed, and allows exactly its steps" with scenarios {
+  with_tool(() => {
+    printed = "1\n2147483647\n1\n-1073741820\n"
+    expect run_command("exec - --steps 37", input: swaps)
+      == CommandResult { stdout: "{printed}returns -1073741820\n" }
+    expect run_command("exec - --steps 36", input: swaps)
+      == CommandResult { exit_code: 1, stdout: "{printed}runs out of steps\n" }
+    expect run_command("exec - --steps -1", input: swaps).exit_code == 2
+  })
+}
+
+const traps = """
+  func @main(%zero: int) -> int
+    %less: bool = lt %zero, 0
+    %at_least: bool = not %less
+    %shown: int = select %at_least, 1, 2
+    print %shown
+    %unused: int = div 7, %zero
+    print 3
+    ret 0
+  """
+
+test "exec says why a program doesn't return" with scenarios {
+  with_tool(() => {
+    expect run_command("exec -", input: traps)
+      == CommandResult { exit_code: 1, stdout: "1\ndivides by zero\n" }
+    expect run_command("exec -", input: "")
+      == CommandResult { exit_code: 1, stdout: "has no function\n" }
+  })
+}

@@ -32,7 +32,7 @@ done
 
 # Nor can any command that reads a file print to it, on either stream. If the refusal itself would
 # go there, the exit code is all that it can give.
-for command in 'reduce --pass cse' 'convert --binary' 'run --pass cse'; do
+for command in 'reduce --pass cse' 'convert --binary' 'run --pass cse' exec; do
   for input in big link '- < big'; do
     for printing in '>> big' '1<> twin'; do eval "refuses $command $input $printing"; done
     for printing in '2>> big' '2<> twin' '>> big 2>&1'; do
@@ -50,7 +50,7 @@ done
 
 # Each command says so if its output is lost, whatever it would have exited with.
 for command in 'run big --pass cse' 'run tiny --pass dce' 'reduce big --pass cse' 'convert big' \
-    passes cuts generate; do
+    'exec big' passes cuts generate; do
   code=0
   "$PROGRAM" $command > /dev/full 2> err || code=$?
   [ "$code" = 2 ]

@@ -77,6 +77,7 @@ test "run says whether a pass fails" with scenarios {
       == CommandResult { exit_code: 1, stdout: "fold: crash: division by zero\n" }
     expect run_command("run tour --pass polish").exit_code == 2
     expect run_command("passes").stdout.starts_with("fold    works out")
+    expect run_command("passes").stdout.contains("\npeephole rewrites")
   })
 }
 

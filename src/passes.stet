@@ -5,6 +5,7 @@ import ./passes/cse
 import ./passes/dce
 import ./passes/fold
 import ./passes/inliner
+import ./passes/peephole
 import ./verifier { Problem, Verified }
 
 pub table Pass | summary: Str {
@@ -12,6 +13,7 @@ pub table Pass | summary: Str {
   cse          | "reuses a value in place of working it out again"
   dce          | "removes the values and parameters that nothing needs"
   inliner      | "replaces the calls of short functions with their bodies"
+  peephole     | "rewrites three patterns of arithmetic to simpler ones"
 }
 
 pub table Crash    | message: Str {
@@ -35,6 +37,7 @@ pub fn Pass.run(self, source: Verified, is_faulty: Bool) -> Program fails Crash 
     :cse => cse.run(source, is_faulty)
     :dce => dce.run(source, is_faulty)
     :inliner => inliner.run(source, is_faulty)
+    :peephole => peephole.run(source, is_faulty)
   }
 }
 

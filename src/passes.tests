@@ -95,6 +95,50 @@ test "the inliner's faults" {
     == "crash: the table of values overflowed"
 }
 
+const two_ints = "func @f(%x: int, %y: int) -> int /"
+
+fn rewrites(before: Str, after: Str) -> Bool {
+  optimizes(:peephole, "{two_ints} {before} / ret 0", "{two_ints} {after} / ret 0")
+}
+
+test "peephole's three rewrites" {
+  expect rewrites("%a: int = mul %x, 2", "%a: int = add %x, %x")
+  expect rewrites("%a: int = mul 2, 2", "%a: int = add 2, 2")
+  expect rewrites(
+    "%a: bool = lt %x, 7 / %b: bool = not %a",
+    "%a: bool = lt %x, 7 / %b: bool = lt 7, %x",
+  )
+  expect rewrites(
+    "%a: int = mul %x, -3 / %b: int = div %a, -3",
+    "%a: int = mul %x, -3 / %b: int = copy %x",
+  )
+}
+
+test "peephole matches its input as it's written" {
+  expect rewrites(
+    "%a: int = mul %x, 2 / %b: int = div %a, 2",
+    "%a: int = add %x, %x / %b: int = copy %x",
+  )
+  expect rewrites(
+    "%a: bool = lt %x, %y / %b: bool = not %a / %c: bool = not %b",
+    "%a: bool = lt %x, %y / %b: bool = lt %y, %x / %c: bool = not %b",
+  )
+}
+
+test "peephole leaves all else alone" {
+  body = each(
+    "%a: int = mul 2, %x",
+    "%two: int = copy 2 / %a: int = mul %x, %two",
+    "%a: bool = eq %x, %y / %b: bool = not %a",
+    "%a: int = mul %x, 0 / %b: int = div %a, 0",
+    "%a: int = mul %x, 3 / %b: int = div %a, 5",
+    "%a: int = mul 3, %x / %b: int = div %a, 3",
+    "%a: int = mul %x, %y / %b: int = div %a, %y",
+    "%a: int = add %x, 3 / %b: int = div %a, 3",
+  )
+  expect rewrites(body, body)
+}
+
 // The search compares errors, and a user compares their messages.
 test "no two errors have the same message" {
   var errors = Crash.all.map(crash => Error.crashed(crash))

@@ -6,11 +6,12 @@ import ./assembly
 import ./binary
 import ./cuts { Kind }
 import ./generator
-import ./machine
+import ./machine { Outcome }
 import ./passes { Pass }
 import ./search { Search, Trial }
 import ./size
 import ./verifier { Verified }
+import ./wrong_code
 
 // Shrinks a bytecode program that makes an optimization pass fail.
 data Whittle { command: Command }
@@ -27,15 +28,17 @@ type Command =
 const default_steps = 10_000_000
 
 data Reduce {
-  pass: Pass,             // the pass that fails
-  budget: Size = 10_000,  // test at most N candidates
-  out: cli.File?,         // write to this file, and not to standard output
-  binary: Bool,           // write binary, and not text
-  verbose: Bool,          // report each test
+  pass: Pass,                   // the pass that fails
+  budget: Size = 10_000,        // test at most N candidates
+  steps: Size = default_steps,  // allow each run of a program N steps
+  out: cli.File?,               // write to this file, and not to standard output
+  binary: Bool,                 // write binary, and not text
+  verbose: Bool,                // report each test
 }
 
 data Run {
-  pass: Pass,  // the pass to run
+  pass: Pass,                   // the pass to run
+  steps: Size = default_steps,  // allow each run of a program N steps
 }
 
 data Exec {
@@ -179,10 +182,17 @@ fn reduce(file: cli.FileOrDash, options: Reduce) -> u8 {
   claim before save(example, _, _) {
     any load(loaded) returned original {
       identical(loaded, file)
-        and options.pass.error_on(example) is not none
-        and options.pass.error_on(example) == options.pass.error_on(original)
+        and options.pass.error_on(example, options.steps) is not none
+        and options.pass.error_on(example, options.steps)
+          == options.pass.error_on(original, options.steps)
         and not size.of(original.program).is_below(size.of(example.program))
     }
+  }
+
+  // An example of wrong code returns, within the user's steps.
+  claim before save(example, _, _) {
+    options.pass.error_on(example, options.steps) is not some(:wrong_code(_))
+      or wrong_code.behavior_of(example, options.steps).outcome is :returns(_)
   }
 
   // It's what the search ended with, and so is minimal if the search said so.
@@ -191,6 +201,7 @@ fn reduce(file: cli.FileOrDash, options: Reduce) -> u8 {
     any Search.reduce(search, _) returned ending {
       identical(search.best, example)
         and search.pass == options.pass
+        and (search.steps else options.steps) == options.steps
         and (ending is :out_of_budget or search.is_minimal())
     }
   }
@@ -205,24 +216,26 @@ fn reduce(file: cli.FileOrDash, options: Reduce) -> u8 {
   }
 
   // The pass is never run on the same program twice.
-  claim before Pass.error_on(_, next) {
-    every Pass.error_on(_, tested) returned _ { tested.program != next.program }
+  claim before Pass.error_on(_, next, _) {
+    every Pass.error_on(_, tested, _) returned _ { tested.program != next.program }
   }
 
   // No work is done for an output that hasn't been tried.
-  claim before Pass.error_on(_, _) { try_output(options.out) returned _ }
+  claim before Pass.error_on(_, _, _) { try_output(options.out) returned _ }
 
   // It only gives up if the pass doesn't fail.
   claim if succeeds and result != 0 and result != out_of_budget_code {
-    result == verdict_code and any load(_) returned input { options.pass.error_on(input) is none }
+    result == verdict_code
+      and any load(_) returned input { options.pass.error_on(input, options.steps) is none }
   }
 
   refuse_overwriting(file, options.out)
   try_output(options.out)
   input = load(file)
   input_size = input.program.code.size
-  var search = Search.start(input, options.pass, options.budget) else {
+  var search = Search.start(input, options.pass, options.budget, options.steps) catch e {
     io.print_error("whittle: {options.pass.name} doesn't fail on this program")
+    report_uncompared(e.outcome)
     return verdict_code
   }
 
@@ -259,11 +272,19 @@ fn report_trial(trial: Trial, wanted: passes.Error) {
   io.print_error("test {trial.number}: {cut} leaves {trial.candidate.program.code.size}: {outcome}")
 }
 
-fn run_pass(file: cli.FileOrDash, pass: Pass) -> u8 {
+// A pass that doesn't fail on a program is only cleared of wrong code if that program returns.
+fn report_uncompared(outcome: Outcome) {
+  if outcome is not :returns(_) { io.print_error("not compared: {outcome.message()}") }
+}
+
+fn run_pass(file: cli.FileOrDash, options: Run) -> u8 {
   refuse_overwriting(file, out: none)
-  error = pass.error_on(load(file))
-  io.with_stdout(add => add("{pass.name}: {error?.message() else "ok"}\n"))
-  if error is none { 0 } else { verdict_code }
+  source = load(file)
+  error = options.pass.error_on(source, options.steps)
+  io.with_stdout(add => add("{options.pass.name}: {error?.message() else "ok"}\n"))
+  if error is not none { return verdict_code }
+  report_uncompared(wrong_code.behavior_of(source, options.steps).outcome)
+  0
 }
 
 fn exec(file: cli.FileOrDash, options: Exec) -> u8 {
@@ -304,7 +325,7 @@ fn generate(options: Generate) -> u8 {
 fn dispatch(command: Command) -> u8 {
   match command {
     :reduce(file, options) => reduce(file, options)
-    :run(file, options) => run_pass(file, options.pass)
+    :run(file, options) => run_pass(file, options)
     :exec(file, options) => exec(file, options)
     :passes => list_passes()
     :cuts => list_cuts()

@@ -72,7 +72,9 @@ const folds_to_zero = """
 
 test "run says whether a pass fails" with scenarios {
   with_tool(() => {
-    expect run_command("run tour --pass fold") == CommandResult { stdout: "fold: ok\n" }
+    expect run_command("run - --pass fold", input: swaps) == CommandResult { stdout: "fold: ok\n" }
+    expect run_command("run tour --pass fold --steps 1000")
+      == CommandResult { stdout: "fold: ok\n", stderr: "not compared: runs out of steps\n" }
     expect run_command("run - --pass fold", input: folds_to_zero)
       == CommandResult { exit_code: 1, stdout: "fold: crash: division by zero\n" }
     expect run_command("run tour --pass polish").exit_code == 2
@@ -134,8 +136,11 @@ test "a candidate with another error is reported, and isn't written" with scenar
 
 test "reduce writes nothing if the pass doesn't fail" with scenarios {
   with_tool(() => {
-    expect run_command("reduce tour -p fold -o tiny")
-      == CommandResult { exit_code: 1, stderr: "whittle: fold doesn't fail on this program\n" }
+    message = "whittle: fold doesn't fail on this program\n"
+    expect run_command("reduce - -p fold -o tiny", input: swaps)
+      == CommandResult { exit_code: 1, stderr: message }
+    expect run_command("reduce tour -p fold -o tiny --steps 1000")
+      == CommandResult { exit_code: 1, stderr: "{message}not compared: runs out of steps\n" }
     expect read_file("tiny") is none
   })
 }
@@ -235,5 +240,82 @@ test "exec says why a program doesn't return" with scenarios {
       == CommandResult { exit_code: 1, stdout: "1\ndivides by zero\n" }
     expect run_command("exec -", input: "")
       == CommandResult { exit_code: 1, stdout: "has no function\n" }
+  })
+}
+
+const overflows = """
+  func @main() -> int
+    %m: int = mul 1073741824, 2
+    %d: int = div %m, 2
+    print %d
+    ret %d
+  """
+
+const waits = """
+  func @main() -> int
+    jump ^wait
+  ^wait:
+    %less: bool = lt 5, 5
+    %ready: bool = not %less
+    branch %ready, ^done, ^again
+  ^again:
+    print 1
+    jump ^wait
+  ^done:
+    ret 0
+  """
+
+test "run finds wrong code" with scenarios {
+  with_tool(() => {
+    expect run_command("run - --pass peephole", input: overflows)
+      == CommandResult { exit_code: 1, stdout: "peephole: wrong code: prints something else\n" }
+    expect run_command("run - --pass peephole --steps 1000", input: waits)
+      == CommandResult { exit_code: 1, stdout: "peephole: wrong code: runs out of steps\n" }
+  })
+}
+
+test "run says why a program wasn't compared" with scenarios {
+  with_tool(() => {
+    (options, input, reason) = each(
+      ("", traps, "divides by zero"),
+      ("", "", "has no function"),
+      (" --steps 4", overflows, "runs out of steps"),
+    )
+    expect run_command("run - --pass peephole{options}", input)
+      == CommandResult { stdout: "peephole: ok\n", stderr: "not compared: {reason}\n" }
+  })
+}
+
+const has_junk = """
+  func @main() -> bool
+    print 5
+    %a: int = call @seven
+    print %a
+    %less: bool = lt 0, 0
+    %at_least: bool = not %less
+    ret %at_least
+
+  func @seven() -> int
+    %s: int = add 3, 4
+    ret %s
+  """
+
+test "reduce shrinks wrong code" with scenarios {
+  with_tool(() => {
+    reduced = run_command("reduce - --pass peephole", input: has_junk)
+    expect reduced.exit_code == 0
+    expect reduced.stdout
+      == "func @f0() -> bool\n  %0: bool = lt 0, 0\n  %1: bool = not %0\n  ret %1\n"
+    expect reduced.stderr.starts_with("peephole: wrong code: returns something else\n")
+  })
+}
+
+// Many of this program's candidates loop for ever, both before the pass and after it.
+test "an example of wrong code returns within the same steps" with scenarios {
+  with_tool(() => {
+    expect run_command("reduce - -p peephole --steps 8 -o tiny", input: waits).exit_code == 0
+    expect run_command("exec tiny --steps 8") == CommandResult { stdout: "returns 0\n" }
+    expect run_command("run tiny -p peephole --steps 8").stdout
+      == "peephole: wrong code: runs out of steps\n"
   })
 }

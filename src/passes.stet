@@ -7,6 +7,7 @@ import ./passes/fold
 import ./passes/inliner
 import ./passes/peephole
 import ./verifier { Problem, Verified }
+import ./wrong_code { Symptom }
 
 pub table Pass | summary: Str {
   fold         | "works out instructions whose inputs are constants"
@@ -22,12 +23,13 @@ pub table Crash    | message: Str {
 }
 
 // An error has no position, so that it stays the same as the program around it shrinks.
-pub type Error = crashed(Crash) | bad_output(Op, Problem)
+pub type Error = crashed(Crash) | bad_output(Op, Problem) | wrong_code(Symptom)
 
 pub fn Error.message(self) -> Text {
   match self {
     :crashed(crash) => "crash: {crash.message}"
     :bad_output(op, problem) => "bad output: {verifier.describe(op, problem)}"
+    :wrong_code(symptom) => "wrong code: {symptom.message}"
   }
 }
 
@@ -41,9 +43,10 @@ pub fn Pass.run(self, source: Verified, is_faulty: Bool) -> Program fails Crash 
   }
 }
 
-// Runs the pass and verifies its output. Returns none if nothing goes wrong.
-pub fn Pass.error_on(self, source: Verified) -> Error? {
+// Runs the pass and verifies its output. If it's given steps, it also looks for wrong code. Returns
+// none if nothing goes wrong.
+pub fn Pass.error_on(self, source: Verified, steps: Size?) -> Error? {
   output = @run(source, is_faulty: true) catch crash { return :crashed(crash) }
-  _ = verifier.verify(output) catch defect { return :bad_output(defect.op, defect.problem) }
-  none
+  verified = verifier.verify(output) catch defect { return :bad_output(defect.op, defect.problem) }
+  :wrong_code(try wrong_code.find(source, verified, try steps))
 }

@@ -1,8 +1,12 @@
 import ./generator
+import ./plain_machine
 import ./samples
 
+// The output gets no more steps than the input takes.
 test "without its faults, a pass never fails" (pass: Pass, seed: u64) {
-  expect verifier.verify(pass.run(generator.generate(seed, 4, 5), is_faulty: false)) succeeds
+  source = generator.generate(seed, 4, 5)
+  output = verifier.verify(pass.run(source, is_faulty: false))
+  expect wrong_code.find(source, output, plain_machine.run(source.program, 300).steps) is none
 }
 
 fn optimizes(pass: Pass, before: Str, after: Str) -> Bool {
@@ -10,7 +14,7 @@ fn optimizes(pass: Pass, before: Str, after: Str) -> Bool {
 }
 
 fn complaint(pass: Pass, text: Str) -> Text {
-  pass.error_on(samples.verified(text))?.message() else "none"
+  pass.error_on(samples.verified(text), steps: 100)?.message() else "none"
 }
 
 test "fold works out arithmetic and branches" {
@@ -139,9 +143,30 @@ test "peephole leaves all else alone" {
   expect rewrites(body, body)
 }
 
+test "peephole's faults, which can be turned off" {
+  (body, symptom) = each(
+    (
+      "%a: bool = lt %x, %y / %b: bool = not %a / %c: int = select %b, 1, 0 / ret %c",
+      "returns something else",
+    ),
+    (
+      "%a: int = mul 65536, 65536 / %b: int = div %a, 65536 / print %b / ret 0",
+      "prints something else",
+    ),
+    (
+      "%a: bool = lt 3, 3 / %b: bool = not %a / %c: int = select %b, 1, 0 / %d: int = div 1, %c / ret 0",
+      "divides by zero",
+    ),
+  )
+  expect complaint(:peephole, "{two_ints} {body}") == "wrong code: {symptom}"
+  source = samples.verified("{two_ints} {body}")
+  expect Pass.peephole.run(source, is_faulty: false) == source.program
+}
+
 // The search compares errors, and a user compares their messages.
 test "no two errors have the same message" {
   var errors = Crash.all.map(crash => Error.crashed(crash))
+  for symptom in Symptom.all { errors.push(:wrong_code(symptom)) }
   for op in Op.all {
     for problem in Problem.all { errors.push(:bad_output(op, problem)) }
   }

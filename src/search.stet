@@ -3,9 +3,11 @@ import sha256
 import ./binary
 import ./bytecode { Program }
 import ./cuts { Kind, Site }
+import ./machine { Outcome }
 import ./passes { Error, Pass }
 import ./size { ProgramSize }
 import ./verifier { Verified }
+import ./wrong_code
 
 pub type Ending = minimal | out_of_budget
 
@@ -25,6 +27,8 @@ pub type Search {
   pub readonly pass: Pass,
   pub readonly budget: Size,
   pub readonly error: Error,
+  // This is none unless the error is wrong code, since no other needs a candidate to be run.
+  pub readonly steps: Size?,
   pub readonly best: Verified,
   best_size: ProgramSize,
   pub readonly tests: Size = 0,
@@ -34,7 +38,8 @@ pub type Search {
   rejected: Set<Digest> = Set(),
   witnesses: ProofOnly<SpecMap<Digest, Program>> = proof_only(SpecMap<Digest, Program>()),
 }
-  claim @pass.error_on(@best) == @error
+  claim @pass.error_on(@best, @steps) == @error
+  claim (@steps is not none) == (@error is :wrong_code(_))
   claim @best_size == size.of(@best.program)
   claim @tests <= @budget
 
@@ -42,7 +47,7 @@ pub type Search {
   claim every digest in @rejected {
     @witnesses.get(digest) is some(witness)
       and digest_of(witness) == digest
-      and is_without(@error, @pass, witness)
+      and is_without(@error, @pass, @steps, witness)
   }
 
 // The search has the same job as before, its program is the same or smaller, and it has forgotten
@@ -51,6 +56,7 @@ spec fn Search.follows(self, earlier: Search) -> Bool {
   @pass == earlier.pass
     and @budget == earlier.budget
     and @error == earlier.error
+    and @steps == earlier.steps
     and (identical(@best, earlier.best) or size.is_smaller(@best.program, earlier.best.program))
     and every digest in earlier.rejected { @rejected.has(digest) }
 }
@@ -62,18 +68,18 @@ spec fn Search.is_past(self, program: Program) -> Bool {
 
 // It won't come back to any program that this call has tested.
 spec fn Search.has_noted_tests(self) -> Bool {
-  every Pass.error_on(_, tested) returned _ { @is_past(tested.program) }
+  every Pass.error_on(_, tested, _) returned _ { @is_past(tested.program) }
 }
 
 // The program wasn't tested before this call, when the search was `earlier`, nor during it.
 spec fn is_new(program: Program, earlier: Search) -> Bool {
   not earlier.is_past(program)
-    and every Pass.error_on(_, tested) returned _ { tested.program != program }
+    and every Pass.error_on(_, tested, _) returned _ { tested.program != program }
 }
 
 // The program is well formed, and the pass doesn't fail on it with this error.
-spec fn is_without(error: Error, pass: Pass, program: Program) -> Bool {
-  verifier.verify(program) returns verified and pass.error_on(verified) != error
+spec fn is_without(error: Error, pass: Pass, steps: Size?, program: Program) -> Bool {
+  verifier.verify(program) returns verified and pass.error_on(verified, steps) != error
 }
 
 // Each single cut loses the error, unless this very search has met a collision of SHA-256.
@@ -88,7 +94,7 @@ pub spec fn Search.is_minimal(self) -> Bool {
 }
 
 spec fn Search.is_dead_end(self, candidate: Program) -> Bool {
-  is_without(@error, @pass, candidate) or @has_collision(candidate)
+  is_without(@error, @pass, @steps, candidate) or @has_collision(candidate)
 }
 
 // A rejected program has other bytes than this one, but the same digest.
@@ -113,26 +119,35 @@ spec fn Search.rules_out_each(self, kind: Kind) -> Bool {
 
 type OutOfBudget {}
 
-// Returns none if the pass doesn't fail on the input. This run isn't charged to the budget.
-pub fn Search.start(take input: Verified, pass: Pass, budget: Size) -> Search? {
-  claim (result is none) == (pass.error_on(old input) is none)
+// The pass doesn't fail on the input, and this is how a run of the input ends.
+pub data NoFailure { outcome: Outcome }
+
+// This run of the pass isn't charged to the budget.
+pub fn Search.start(take input: Verified, pass: Pass, budget: Size, steps: Size) -> Search
+    fails NoFailure {
+  claim fails == (pass.error_on(old input, steps) is none)
   claim Pass.error_on.calls.size == 1
-  claim if result is some(search) {
-    identical(search.best, old input)
-      and search.pass == pass
-      and search.budget == budget
-      and search.tests == 0
+  claim if succeeds {
+    identical(result.best, old input)
+      and result.pass == pass
+      and result.budget == budget
+      and result.error == pass.error_on(old input, steps)
+      and (result.steps else steps) == steps
+      and result.tests == 0
   }
 
-  error = try pass.error_on(input)
+  error = pass.error_on(input, steps)
+    else fail NoFailure { outcome: wrong_code.behavior_of(input, steps).outcome }
+
+  needed_steps = if error is :wrong_code(_) { steps } else { none }
   best_size = size.of(input.program)
-  Search { pass, budget, error, best: input, best_size }
+  Search { pass, budget, error, steps: needed_steps, best: input, best_size }
 }
 
 // Shrinks `best` as far as it can, and tells `observe` of each test.
 pub fn Search.reduce(edit self, observe: fn(Trial)) -> Ending {
   claim @follows(old self) and @has_noted_tests()
-  claim before Pass.error_on(_, candidate) { is_new(candidate.program, old self) }
+  claim before Pass.error_on(_, candidate, _) { is_new(candidate.program, old self) }
   claim not size.of((old self).best.program).is_below(size.of(@best.program))
   claim Pass.error_on.calls.size == @tests - old @tests
   claim if result is :out_of_budget { @tests == @budget }
@@ -156,7 +171,7 @@ pub fn Search.reduce(edit self, observe: fn(Trial)) -> Ending {
 // by bisection.
 fn Search.cut_in_batches(edit self, kinds: [Kind], observe: fn(Trial)) fails OutOfBudget {
   claim @follows(old self) and @has_noted_tests()
-  claim before Pass.error_on(_, candidate) { is_new(candidate.program, old self) }
+  claim before Pass.error_on(_, candidate, _) { is_new(candidate.program, old self) }
   claim Pass.error_on.calls.size == @tests - old @tests
   claim if fails { @tests == @budget }
 
@@ -181,7 +196,7 @@ fn Search.cut_in_batches(edit self, kinds: [Kind], observe: fn(Trial)) fails Out
 // One cut can make way for another, so this goes on until a whole round has changed nothing.
 fn Search.cut_singly(edit self, observe: fn(Trial)) fails OutOfBudget {
   claim @follows(old self) and @has_noted_tests()
-  claim before Pass.error_on(_, candidate) { is_new(candidate.program, old self) }
+  claim before Pass.error_on(_, candidate, _) { is_new(candidate.program, old self) }
   claim Pass.error_on.calls.size == @tests - old @tests
   claim if fails { @tests == @budget }
   claim if succeeds {
@@ -208,7 +223,7 @@ fn Search.cut_singly(edit self, observe: fn(Trial)) fails OutOfBudget {
 fn Search.sweep(edit self, kind: Kind, parts: Int?, observe: fn(Trial)) -> Bool fails OutOfBudget {
   proved require (parts else 1) > 0
   claim @follows(old self) and @has_noted_tests()
-  claim before Pass.error_on(_, candidate) { is_new(candidate.program, old self) }
+  claim before Pass.error_on(_, candidate, _) { is_new(candidate.program, old self) }
   claim Pass.error_on.calls.size == @tests - old @tests
   claim if fails { @tests == @budget }
   claim if succeeds and not result {
@@ -245,7 +260,7 @@ fn Search.attempt(edit self, kind: Kind, sites: [Site], observe: fn(Trial)) -> B
     fails OutOfBudget {
   proved require cuts.are_sites(@best, kind, sites)
   claim @follows(old self) and @has_noted_tests()
-  claim before Pass.error_on(_, candidate) { is_new(candidate.program, old self) }
+  claim before Pass.error_on(_, candidate, _) { is_new(candidate.program, old self) }
   claim Pass.error_on.calls.size == @tests - old @tests
   claim if fails { @tests == @budget }
   claim if succeeds and result { @best_size.is_below(old @best_size) }
@@ -264,7 +279,7 @@ fn Search.attempt(edit self, kind: Kind, sites: [Site], observe: fn(Trial)) -> B
   }
 
   @tests += 1
-  error = @pass.error_on(candidate)
+  error = @pass.error_on(candidate, @steps)
   observe(Trial { number: @tests, kind, sites: sites.size, candidate, error })
   if error != @error {
     @rejected.add(digest)

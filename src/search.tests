@@ -1,10 +1,13 @@
 import ./generator
 import ./samples
 
+const max_steps = 1000
+
 // Tries every single cut afresh, with no memory of earlier candidates.
 fn can_shrink(source: Verified, pass: Pass) -> Bool {
   Kind.all.any(kind => cuts.sites(source, kind).any(site => {
-    pass.error_on(verifier.verify(cuts.apply(source, kind, [site]))) == pass.error_on(source)
+    pass.error_on(verifier.verify(cuts.apply(source, kind, [site])), max_steps)
+      == pass.error_on(source, max_steps)
   }))
 }
 
@@ -13,8 +16,8 @@ test "a search keeps its rules" (pass: Pass, seed: u64, small_budget: u8?) {
   set_time_limit(120s)
   input = generator.generate(seed, 8, 3)
   budget = small_budget.map(small => Int(small)) else 100_000
-  var search = Search.start(input, pass, budget) else {
-    expect pass.error_on(input) is none
+  var search = Search.start(input, pass, budget, max_steps) catch _ {
+    expect pass.error_on(input, max_steps) is none
     return
   }
 
@@ -25,11 +28,11 @@ test "a search keeps its rules" (pass: Pass, seed: u64, small_budget: u8?) {
     expect size.of(candidate).is_below(size.of(best))
     expect not tested.has(binary.encode(candidate))
     tested.add(binary.encode(candidate))
-    if trial.error == pass.error_on(input) { best = candidate }
+    if trial.error == pass.error_on(input, max_steps) { best = candidate }
   })
 
   expect search.best.program == best
-  expect pass.error_on(search.best) == pass.error_on(input)
+  expect pass.error_on(search.best, max_steps) == pass.error_on(input, max_steps)
   expect search.tests == tested.size <= budget
   match ending {
     :minimal => expect not can_shrink(search.best, pass)
@@ -38,7 +41,7 @@ test "a search keeps its rules" (pass: Pass, seed: u64, small_budget: u8?) {
 }
 
 fn reduced(text: Str, pass: Pass, budget: Size = 1000) -> (Search, Ending) {
-  var search = Search.start(samples.verified(text), pass, budget) else panic("the sample fails")
+  var search = Search.start(samples.verified(text), pass, budget, max_steps)
   ending = search.reduce(_ => {})
   (search, ending)
 }

@@ -55,7 +55,7 @@ pub fn generate(seed: u64, functions: Count, blocks_each: Count) -> Verified {
   verifier.verify(use_values(constant_only, edit rng)) catch _ { panic("the values are available") }
 }
 
-fn random_type(edit rng: Rng) -> Type {
+pub fn random_type(edit rng: Rng) -> Type {
   if rng.below(4) == 0 { :bool } else { :int }
 }
 
@@ -104,7 +104,7 @@ fn write_block(sketch: Sketch, all: [Sketch], entries: [Int], edit out: Program,
 
 const simple_ops = Op.all.filter(op => op.role is :arithmetic or op is :print)
 
-fn write_simple(edit out: Program, edit rng: Rng) {
+pub fn write_simple(edit out: Program, edit rng: Rng) {
   op = simple_ops[rng.below(simple_ops.size)]
   either = random_type(edit rng)
   yields: Type = match op {
@@ -130,7 +130,7 @@ fn write_transfer(target: Sketch, edit out: Program, edit rng: Rng) {
   for parameter in target.parameters { out.add_operand(constant(parameter, edit rng)) }
 }
 
-fn constant(wanted: Type, edit rng: Rng) -> Operand {
+pub fn constant(wanted: Type, edit rng: Rng) -> Operand {
   if wanted is :bool { return :bool(rng.below(2) == 0) }
   :int(if rng.below(8) == 0 { i32.wrap(rng.next()) } else { i32(rng.between(-3, 12)) })
 }

@@ -1,5 +1,6 @@
 import ./generator
 import ./plain_machine
+import ./runnable
 import ./samples
 
 fn watched(source: Verified, steps: Size) -> (List<Int>, Outcome) {
@@ -15,7 +16,12 @@ fn ends(text: Str, steps: Size = 1000) -> Text {
 test "a run agrees with a plain one, to the very step" (seed: u64) {
   set_time_limit(120s)
   for offset in 0..10 {
-    source = generator.generate(seed +% u64(offset), 3, 4)
+    source = if offset == 0 {
+      runnable.generate(seed, 3, 5)
+    } else {
+      generator.generate(seed +% u64(offset), 3, 4)
+    }
+
     plain = plain_machine.run(source.program, 300)
     expect watched(source, plain.steps) == (plain.printed, plain.outcome)
     expect watched(source, plain.steps - 1).1 == :runs_out_of_steps

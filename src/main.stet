@@ -8,6 +8,7 @@ import ./cuts { Kind }
 import ./generator
 import ./machine { Outcome }
 import ./passes { Pass }
+import ./runnable
 import ./search { Search, Trial }
 import ./size
 import ./verifier { Verified }
@@ -54,6 +55,7 @@ data Generate {
   seed: u64 = 1,                      // choose the program
   functions: generator.Count = 1000,  // write N functions
   blocks: generator.Count = 8,        // give each function up to N blocks
+  runnable: Bool,                     // write a program that runs every function and returns
   out: cli.File?,                     // write to this file, and not to standard output
   binary: Bool,                       // write binary, and not text
 } where functions * blocks <= generator.max_blocks, "that's more blocks than the format can hold"
@@ -317,7 +319,12 @@ fn convert(file: cli.FileOrDash, options: Convert) -> u8 {
 }
 
 fn generate(options: Generate) -> u8 {
-  generated = generator.generate(options.seed, options.functions, options.blocks)
+  generated = if options.runnable {
+    runnable.generate(options.seed, options.functions, options.blocks)
+  } else {
+    generator.generate(options.seed, options.functions, options.blocks)
+  }
+
   save(generated, options.out, options.binary)
   0
 }

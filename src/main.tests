@@ -61,6 +61,13 @@ test "generate writes a program that can be read" with scenarios {
   })
 }
 
+test "generate writes a program that returns, if it's asked to" with scenarios {
+  with_tool(() => {
+    expect run_command("generate --runnable --functions 20 -o made") == CommandResult {}
+    expect run_command("exec made").exit_code == 0
+  })
+}
+
 const folds_to_zero = """
   func @main(%n: int) -> int
     %four: int = add 2, 2

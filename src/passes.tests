@@ -1,12 +1,13 @@
 import ./generator
 import ./plain_machine
+import ./runnable
 import ./samples
 
 // The output gets no more steps than the input takes.
 test "without its faults, a pass never fails" (pass: Pass, seed: u64) {
-  source = generator.generate(seed, 4, 5)
+  source = each(generator.generate(seed, 4, 5), runnable.generate(seed, 6, 5))
   output = verifier.verify(pass.run(source, is_faulty: false))
-  expect wrong_code.find(source, output, plain_machine.run(source.program, 300).steps) is none
+  expect wrong_code.find(source, output, plain_machine.run(source.program, 1000).steps) is none
 }
 
 fn optimizes(pass: Pass, before: Str, after: Str) -> Bool {

@@ -1,7 +1,10 @@
 // The ways to make a program smaller. A kind of cut has a list of sites, and can be made at any of
 // them, or at many at once. Whichever are chosen, the program stays well formed.
+//
+// The cuts for wrong code are only available with the history of the program's run.
 import ./bytecode { Operand, Program, Type }
 import ./constants
+import ./history { History }
 import ./patch { Patch }
 import ./size
 import ./verifier { Verified }
@@ -11,6 +14,7 @@ import ./well_formed { has_one_way_in }
 // the last three, the index of an operand.
 pub table Kind    | summary: Str {
   drop_function   | "drop a function, and use 0 or false for its calls"
+  last_value      | "for wrong code, use the value that a result or a parameter last had"
   keep_major_edge | "collapse a branch to the side that leads to more blocks"
   return_early    | "return 0 or false in place of a jump or a branch"
   zero_result     | "drop a print, or use 0 or false for a result or a parameter"
@@ -30,7 +34,7 @@ pub table Kind    | summary: Str {
 pub type Site = u32
 
 // Where each kind of cut is available.
-pub spec fn is_site(source: Verified, kind: Kind, at: Int) -> Bool {
+pub spec fn is_site(source: Verified, run: History?, kind: Kind, at: Int) -> Bool {
   opaque
 
   program = source.program
@@ -54,6 +58,7 @@ pub spec fn is_site(source: Verified, kind: Kind, at: Int) -> Bool {
     :return_early => op is :jump | :branch
     :zero_result => has_result or op is :print
     :one_result => has_result
+    :last_value => has_result and run is some(seen) and seen.last_values.get(at) is some(some(_))
     :known_result => constants.known_values(source).get(at) is some(some(_))
     :merge_block => op is :jump
       and program.operands_at(at) is [:target(goal), ..]
@@ -70,8 +75,8 @@ pub spec fn is_site(source: Verified, kind: Kind, at: Int) -> Bool {
   }
 }
 
-pub spec fn are_sites(source: Verified, kind: Kind, chosen: [Site]) -> Bool {
-  chosen.size > 0 and every site in chosen { is_site(source, kind, site) }
+pub spec fn are_sites(source: Verified, run: History?, kind: Kind, chosen: [Site]) -> Bool {
+  chosen.size > 0 and every site in chosen { is_site(source, run, kind, site) }
 }
 
 // The instruction has this input, of its result's type. A call's inputs come after its target.
@@ -81,10 +86,11 @@ spec fn can_forward(program: Program, at: Int, input: Int) -> Bool {
     and well_formed.has_type(program.code, operand, instruction.yields)
 }
 
-pub fn sites(source: Verified, kind: Kind) -> List<Site> {
+pub fn sites(source: Verified, run: History?, kind: Kind) -> List<Site> {
   // No site is left out.
-  claim every site: Site { result.has(site) == is_site(source, kind, site) }
+  claim every site: Site { result.has(site) == is_site(source, run, kind, site) }
 
+  if run is none and kind.is_for_wrong_code() { return [] }
   program = source.program
   code = program.code
   count = if kind.is_on_operands() { program.operands.size } else { code.size }
@@ -92,7 +98,7 @@ pub fn sites(source: Verified, kind: Kind) -> List<Site> {
   var found = List<Site>()
   for at in 0..count {
     invariant every site: Site {
-      found.has(site) == (site < at and is_site(source, kind, site))
+      found.has(site) == (site < at and is_site(source, run, kind, site))
     }
 
     is_available = match kind {
@@ -102,6 +108,7 @@ pub fn sites(source: Verified, kind: Kind) -> List<Site> {
       :zero_result => code[at].has_value() or code[at].op is :print
       :known_result => known[at] is not none
       :one_result => code[at].has_value()
+      :last_value => code[at].has_value() and last_value(run, at) is not none
       :merge_block => code[at].op is :jump and source.block_at(goal_of(program, at)).incoming == 1
       :bypass_block => can_bypass(source, at)
       :forward_first | :forward_second | :forward_third => forwarded(program, at, kind) is not none
@@ -109,7 +116,7 @@ pub fn sites(source: Verified, kind: Kind) -> List<Site> {
         simpler_operand(program, at, kind) is not none
     }
 
-    prove is_available == is_site(source, kind, at) by { cases kind }
+    prove is_available == is_site(source, run, kind, at) by { cases kind }
     if is_available { found.push(u32(at)) }
   }
 
@@ -117,8 +124,8 @@ pub fn sites(source: Verified, kind: Kind) -> List<Site> {
 }
 
 // Makes the cut at each of the chosen sites, which come from `sites`.
-pub fn apply(source: Verified, kind: Kind, chosen: [Site]) -> Program {
-  proved require are_sites(source, kind, chosen)
+pub fn apply(source: Verified, run: History?, kind: Kind, chosen: [Site]) -> Program {
+  proved require are_sites(source, run, kind, chosen)
   claim size.is_smaller(result, source.program)
 
   program = source.program
@@ -128,12 +135,12 @@ pub fn apply(source: Verified, kind: Kind, chosen: [Site]) -> Program {
   match kind {
     :drop_function => drop_functions(program, chosen, edit patch)
     :keep_major_edge | :keep_minor_edge | :return_early =>
-      cut_edges(source, kind, chosen, edit patch)
-    :zero_result | :one_result | :known_result | :forward_first | :forward_second
+      cut_edges(source, run, kind, chosen, edit patch)
+    :zero_result | :one_result | :known_result | :last_value | :forward_first | :forward_second
         | :forward_third => {
-      replace_results(source, kind, chosen, edit patch)
+      replace_results(source, run, kind, chosen, edit patch)
     }
-    :merge_block => merge_blocks(source, chosen, edit patch)
+    :merge_block => merge_blocks(source, run, chosen, edit patch)
     :bypass_block => bypass_blocks(program, chosen, edit patch)
     :zero_operand | :one_operand | :halve_operand => panic("these need no patch")
   }
@@ -145,6 +152,10 @@ pub fn apply(source: Verified, kind: Kind, chosen: [Site]) -> Program {
 
 pub fn Kind.is_on_operands(self) -> Bool { self is :zero_operand | :one_operand | :halve_operand }
 
+pub fn Kind.is_for_wrong_code(self) -> Bool { self is :last_value }
+
+fn last_value(run: History?, at: Int) -> Operand? { (try run).last_values[at] }
+
 fn one(wanted: Type) -> Operand {
   if wanted is :bool { :bool(true) } else { :int(1) }
 }
@@ -152,9 +163,9 @@ fn one(wanted: Type) -> Operand {
 // Where a jump or a call leads.
 fn goal_of(program: Program, at: Int) -> Int { bytecode.target_of(program.operands_of(at)) }
 
-fn cut_edges(source: Verified, kind: Kind, exits: [Site], edit patch: Patch) {
+fn cut_edges(source: Verified, run: History?, kind: Kind, exits: [Site], edit patch: Patch) {
   proved require kind is :keep_major_edge | :keep_minor_edge | :return_early
-  proved require every at in exits { is_site(source, kind, at) }
+  proved require every at in exits { is_site(source, run, kind, at) }
   proved require identical(patch.source, source) and patch.only_cuts_edges()
   claim identical(patch.source, source) and patch.only_cuts_edges()
   claim every at in exits { patch.changes_at(at) }
@@ -168,7 +179,7 @@ fn cut_edges(source: Verified, kind: Kind, exits: [Site], edit patch: Patch) {
   }
 }
 
-fn replace_results(source: Verified, kind: Kind, chosen: [Site], edit patch: Patch) {
+fn replace_results(source: Verified, run: History?, kind: Kind, chosen: [Site], edit patch: Patch) {
   claim identical(patch.source, old patch.source) and every at in chosen { patch.changes_at(at) }
 
   program = source.program
@@ -178,6 +189,7 @@ fn replace_results(source: Verified, kind: Kind, chosen: [Site], edit patch: Pat
       :zero_result => bytecode.zero(program.code[at].yields)
       :one_result => one(program.code[at].yields)
       :known_result => known[at] else panic("a site's value is known")
+      :last_value => last_value(run, at) else panic("a site has had a value")
       else => forwarded(program, at, kind) else panic("a site has such an input")
     }
 
@@ -185,9 +197,9 @@ fn replace_results(source: Verified, kind: Kind, chosen: [Site], edit patch: Pat
   }
 }
 
-fn merge_blocks(source: Verified, jumps: [Site], edit patch: Patch) {
+fn merge_blocks(source: Verified, run: History?, jumps: [Site], edit patch: Patch) {
   proved require identical(patch.source, source)
-    and every jump in jumps { is_site(source, :merge_block, jump) }
+    and every jump in jumps { is_site(source, run, :merge_block, jump) }
   claim identical(patch.source, source) and (jumps.size == 0 or patch.drops_an_instruction())
 
   for jump in jumps { patch.merge(jump) }

@@ -1,21 +1,24 @@
 import random
 import ./generator
 import ./passes { Pass }
+import ./runnable
 import ./samples
 
 // Cuts follow each other, so that they meet the bare programs that a search ends up with.
 test "a cut at any choice of sites is well formed and smaller" (seed: u64) {
-  var rng = random.new(seed), source = generator.generate(seed, 3, 8)
+  var rng = random.new(seed)
+  var source = each(generator.generate(seed, 3, 8), runnable.generate(seed, 4, 5))
   for _ in 0..12 {
     kind = Kind.all[rng.below(Kind.all.size)]
     chance = rng.float()
+    run = history.of(source, 500)
     var chosen = List<Site>()
-    for site in sites(source, kind) {
+    for site in sites(source, run, kind) {
       if rng.chance(chance) { chosen.push(site) }
     }
 
     if chosen.is_empty() { continue }
-    candidate = apply(source, kind, chosen)
+    candidate = apply(source, run, kind, chosen)
     expect size.of(candidate).is_below(size.of(source.program))
     source = verifier.verify(candidate)
   }
@@ -24,7 +27,9 @@ test "a cut at any choice of sites is well formed and smaller" (seed: u64) {
 // Whether the single cuts of this kind give exactly these programs.
 fn gives(kind: Kind, text: Str, expected: [Str]) -> Bool {
   source = samples.verified(text)
-  sites(source, kind).map(site => apply(source, kind, [site])) == expected.map(samples.program)
+  run = history.of(source, 500)
+  sites(source, run, kind).map(site => apply(source, run, kind, [site]))
+    == expected.map(samples.program)
 }
 
 test "dropping a function repairs its callers" {
@@ -55,7 +60,7 @@ test "cuts of control flow" {
 
 test "a ring of empty blocks can't all be bypassed" {
   ring = samples.verified("{head} jump ^x / ^x: / jump ^y / ^y: / jump ^x")
-  expect apply(ring, :bypass_block, sites(ring, :bypass_block))
+  expect apply(ring, none, :bypass_block, sites(ring, none, :bypass_block))
     == samples.program("{head} jump ^y / ^y: / jump ^y")
   expect gives(:bypass_block, "{head} jump ^y / ^y: / jump ^y", [])
 }
@@ -100,7 +105,40 @@ test "a result can become the constant that it works out to" {
 // Otherwise a failure could depend on a long chain that no cut shortens.
 test "known_result can do all that fold does to arithmetic" (seed: u64) {
   source = generator.generate(seed, 20, 1)
-  chosen = sites(source, :known_result)
-  cut = if chosen.is_empty() { source.program } else { apply(source, :known_result, chosen) }
+  chosen = sites(source, none, :known_result)
+  cut = if chosen.is_empty() { source.program } else { apply(source, none, :known_result, chosen) }
   expect cut == Pass.fold.run(source, is_faulty: false)
+}
+
+test "a result or a parameter can become the value that it last had" {
+  top = "func @f -> int / jump ^x(3) / ^x(%i: int): /"
+  tail = "/ ^y: / ret 0"
+  expect gives(
+    :last_value,
+    "{top} %j: int = sub %i, 1 / %z: bool = eq %j, 0 / branch %z, ^y, ^x(%j) {tail}",
+    [
+      "func @f -> int / jump ^x / ^x: / %j: int = sub 1, 1 / %z: bool = eq %j, 0 / branch %z, ^y, ^x {tail}",
+      "{top} %z: bool = eq 0, 0 / branch %z, ^y, ^x(0) {tail}",
+      "{top} %j: int = sub %i, 1 / branch true, ^y, ^x(%j) {tail}",
+    ],
+  )
+}
+
+test "a last value is from the last call, and what never ran has none" {
+  idle = "func @idle(%n: int) -> int / ret %n"
+  same = "func @g(%n: int) -> int / ret %n / {idle}"
+  expect gives(
+    :last_value,
+    "func @f -> int / %a: int = call @g(4) / %b: int = call @g(5) / ret %a / {same}",
+    [
+      "func @f -> int / %b: int = call @g(5) / ret 4 / {same}",
+      "func @f -> int / %a: int = call @g(4) / ret %a / {same}",
+      "func @f -> int / %a: int = call @g / %b: int = call @g / ret %a / func @g -> int / ret 5 / {idle}",
+    ],
+  )
+}
+
+test "without a run, there are no cuts for wrong code" (seed: u64) {
+  source = runnable.generate(seed, 4, 5)
+  expect Kind.all.all(kind => not kind.is_for_wrong_code() or sites(source, none, kind).is_empty())
 }

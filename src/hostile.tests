@@ -6,6 +6,7 @@ import ./binary
 import ./bytecode { Op, Operand, Program, Type }
 import ./cuts { Kind }
 import ./generator
+import ./history
 import ./passes { Pass }
 import ./plain
 import ./verifier { Verified }
@@ -61,8 +62,9 @@ test "what the verifier accepts can be run, printed, cut and optimized" (
 
     expect assembly.parse(assembly.print(program)).program == program
     expect verifier.verify(pass.run(source, is_faulty: false)) succeeds
-    if rng.choice(cuts.sites(source, kind)) is some(site) {
-      expect verifier.verify(cuts.apply(source, kind, [site])) succeeds
+    run = history.of(source, 200)
+    if rng.choice(cuts.sites(source, run, kind)) is some(site) {
+      expect verifier.verify(cuts.apply(source, run, kind, [site])) succeeds
     }
   }
 }
@@ -92,15 +94,16 @@ test "each cut of an odd program is well formed, at one site or at all of them" 
       source = verifier.verify(mutated(source.program, edit rng)) catch _ { continue }
     }
 
+    run = history.of(source, 200)
     var results = List<Verified>()
     for kind in Kind.all {
-      sites = cuts.sites(source, kind)
+      sites = cuts.sites(source, run, kind)
       for site in sites {
-        expect verifier.verify(cuts.apply(source, kind, [site])) succeeds
+        expect verifier.verify(cuts.apply(source, run, kind, [site])) succeeds
       }
 
       if not sites.is_empty() {
-        results.push(verifier.verify(cuts.apply(source, kind, sites)))
+        results.push(verifier.verify(cuts.apply(source, run, kind, sites)))
       }
     }
 

@@ -17,6 +17,9 @@ pub fn Outcome.message(self) -> Text {
   }
 }
 
+// What a run does, as it happens. It gives a value to a result or a parameter.
+pub type Event = prints(i32) | gives(Position, Operand)
+
 // A value, and the depth of the call that gave it.
 data Slot { value: Operand = :int(0), depth: Size = 0 }
 
@@ -57,7 +60,7 @@ fn Memory.leave(edit self) -> Int? {
 
 // Runs the first function, with 0 or false for each parameter. Each instruction that's reached is a
 // step.
-pub fn run<E>(source: Verified, steps: Size, print: fn(i32) fails E) -> Outcome {
+pub fn run<E>(source: Verified, steps: Size, observe: fn(Event) fails E) -> Outcome {
   program = source.program
   code = program.code
   if code.is_empty() { return :has_no_function }
@@ -71,12 +74,13 @@ pub fn run<E>(source: Verified, steps: Size, print: fn(i32) fails E) -> Outcome 
   for _ in 0..steps {
     op = code[at].op
     operands = program.operands_of(at)
+    var given: Operand? = none
     match op {
       :func | :block => header = at
-      :param => memory.set(at, arguments[at - header - 1])
+      :param => given = arguments[at - header - 1]
       :print => {
         :int(number) = memory.get(operands[0]) else panic("only an int is printed")
-        print(number)
+        observe(:prints(number))
       }
       :call | :jump | :branch => {
         transfer = if op is not :branch {
@@ -96,15 +100,20 @@ pub fn run<E>(source: Verified, steps: Size, print: fn(i32) fails E) -> Outcome 
       :ret => {
         value = memory.get(operands[0])
         at = memory.leave() else return :returns(value)
-        memory.set(at, value)
+        given = value
       }
       :move | :add | :subtract | :multiply | :divide | :bit_and | :bit_xor | :shift_left | :equal
           | :less | :invert | :select => {
         inputs.clear()
         for operand in operands { inputs.push(memory.get(operand)) }
-        value = constants.evaluate(op, inputs) else return :divides_by_zero
-        memory.set(at, value)
+        given = constants.evaluate(op, inputs)
+        if given is none { return :divides_by_zero }
       }
+    }
+
+    if given is some(value) {
+      memory.set(at, value)
+      observe(:gives(u32(at), value))
     }
 
     at += 1

@@ -5,7 +5,7 @@ import ./samples
 
 fn watched(source: Verified, steps: Size) -> (List<Int>, Outcome) {
   var printed = List<Int>()
-  outcome = run(source, steps, number => printed.push(number))
+  outcome = run(source, steps, event => if event is :prints(number) { printed.push(number) })
   (printed, outcome)
 }
 

@@ -294,7 +294,10 @@ fn exec(file: cli.FileOrDash, options: Exec) -> u8 {
   source = load(file)
   var code = verdict_code
   io.with_stdout(add => {
-    outcome = machine.run(source, options.steps, number => add("{number}\n"))
+    outcome = machine.run(source, options.steps, event => {
+      if event is :prints(number) { add("{number}\n") }
+    })
+
     add("{outcome.message()}\n")
     if outcome is :returns(_) { code = 0 }
   })

@@ -21,8 +21,11 @@ test "it runs every function, and returns" (seed: u64, few: u8, small: u8) {
 
   var printed = Set<Int>()
   marked = verifier.verify(with_markers(source.program))
-  expect machine.run(marked, 4 * source.program.code.size, number => printed.add(number))
-    is :returns(_)
+  outcome = machine.run(marked, 4 * source.program.code.size, event => {
+    if event is :prints(number) { printed.add(number) }
+  })
+
+  expect outcome is :returns(_)
   for at, instruction in source.program.code {
     expect instruction.op is not :ret or printed.has(1_000_000 + at)
   }

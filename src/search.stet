@@ -3,6 +3,7 @@ import sha256
 import ./binary
 import ./bytecode { Program }
 import ./cuts { Kind, Site }
+import ./history { History }
 import ./machine { Outcome }
 import ./passes { Error, Pass }
 import ./size { ProgramSize }
@@ -23,6 +24,8 @@ fn digest_of(program: Program) -> Digest {
   sha256.sha256(binary.encode(program))
 }
 
+fn history_of(source: Verified, steps: Size?) -> History? { history.of(source, try steps) }
+
 pub type Search {
   pub readonly pass: Pass,
   pub readonly budget: Size,
@@ -31,6 +34,7 @@ pub type Search {
   pub readonly steps: Size?,
   pub readonly best: Verified,
   best_size: ProgramSize,
+  pub readonly run: History?,
   pub readonly tests: Size = 0,
   // How many candidates needed no test, as they had been rejected before.
   pub readonly recalled: Size = 0,
@@ -41,6 +45,7 @@ pub type Search {
   claim @pass.error_on(@best, @steps) == @error
   claim (@steps is not none) == (@error is :wrong_code(_))
   claim @best_size == size.of(@best.program)
+  claim @run == history_of(@best, @steps)
   claim @tests <= @budget
 
   // A digest is only remembered for a program that doesn't fail with the error.
@@ -86,8 +91,9 @@ spec fn is_without(error: Error, pass: Pass, steps: Size?, program: Program) -> 
 pub spec fn Search.is_minimal(self) -> Bool {
   every kind: Kind {
     every site: Site {
-      if cuts.is_site(@best, kind, site) {
-        cuts.apply(@best, kind, [site]) returns _ and @is_dead_end(cuts.apply(@best, kind, [site]))
+      if cuts.is_site(@best, @run, kind, site) {
+        cuts.apply(@best, @run, kind, [site]) returns _
+          and @is_dead_end(cuts.apply(@best, @run, kind, [site]))
       }
     }
   }
@@ -106,14 +112,14 @@ spec fn Search.has_collision(self, program: Program) -> Bool {
 
 // The cut gives a program whose digest was rejected.
 spec fn Search.rules_out(self, kind: Kind, sites: [Site]) -> Bool {
-  cuts.are_sites(@best, kind, sites)
-    and cuts.apply(@best, kind, sites) returns _
-    and @rejected.has(digest_of(cuts.apply(@best, kind, sites)))
+  cuts.are_sites(@best, @run, kind, sites)
+    and cuts.apply(@best, @run, kind, sites) returns _
+    and @rejected.has(digest_of(cuts.apply(@best, @run, kind, sites)))
 }
 
 spec fn Search.rules_out_each(self, kind: Kind) -> Bool {
   every site: Site {
-    if cuts.is_site(@best, kind, site) { @rules_out(kind, [site]) }
+    if cuts.is_site(@best, @run, kind, site) { @rules_out(kind, [site]) }
   }
 }
 
@@ -141,7 +147,8 @@ pub fn Search.start(take input: Verified, pass: Pass, budget: Size, steps: Size)
 
   needed_steps = if error is :wrong_code(_) { steps } else { none }
   best_size = size.of(input.program)
-  Search { pass, budget, error, steps: needed_steps, best: input, best_size }
+  run = history_of(input, needed_steps)
+  Search { pass, budget, error, steps: needed_steps, best: input, best_size, run }
 }
 
 // Shrinks `best` as far as it can, and tells `observe` of each test.
@@ -176,7 +183,7 @@ fn Search.cut_in_batches(edit self, kinds: [Kind], observe: fn(Trial)) fails Out
   claim if fails { @tests == @budget }
 
   var parts = 1
-  while kinds.any(kind => cuts.sites(@best, kind).size > parts) {
+  while kinds.any(kind => cuts.sites(@best, @run, kind).size > parts) {
     invariant @follows(old self) and @has_noted_tests()
 
     for kind in kinds {
@@ -230,13 +237,13 @@ fn Search.sweep(edit self, kind: Kind, parts: Int?, observe: fn(Trial)) -> Bool 
     identical(@best, old @best) and (parts is not none or @rules_out_each(kind))
   }
 
-  var sites = cuts.sites(@best, kind), has_shrunk = false
+  var sites = cuts.sites(@best, @run, kind), has_shrunk = false
   width = if parts is some(count) { sites.size.ceil_div(count) } else { 1 }
   var end = sites.size
   spec first_sites = sites
   while end > 0 {
     invariant @follows(old self) and @has_noted_tests()
-    invariant end <= sites.size and every site in sites { cuts.is_site(@best, kind, site) }
+    invariant end <= sites.size and every site in sites { cuts.is_site(@best, @run, kind, site) }
     invariant has_shrunk or (identical(@best, old @best) and sites == first_sites)
     invariant has_shrunk
       or parts is not none
@@ -245,7 +252,7 @@ fn Search.sweep(edit self, kind: Kind, parts: Int?, observe: fn(Trial)) -> Bool 
     start = max(end - width, 0)
     prove parts is not none or sites[start..end] == [sites[start]]
     if @attempt(kind, sites[start..end], observe) {
-      sites = cuts.sites(@best, kind)
+      sites = cuts.sites(@best, @run, kind)
       has_shrunk = true
     }
 
@@ -258,7 +265,7 @@ fn Search.sweep(edit self, kind: Kind, parts: Int?, observe: fn(Trial)) -> Bool 
 // Returns whether the cut was accepted.
 fn Search.attempt(edit self, kind: Kind, sites: [Site], observe: fn(Trial)) -> Bool
     fails OutOfBudget {
-  proved require cuts.are_sites(@best, kind, sites)
+  proved require cuts.are_sites(@best, @run, kind, sites)
   claim @follows(old self) and @has_noted_tests()
   claim before Pass.error_on(_, candidate, _) { is_new(candidate.program, old self) }
   claim Pass.error_on.calls.size == @tests - old @tests
@@ -266,7 +273,7 @@ fn Search.attempt(edit self, kind: Kind, sites: [Site], observe: fn(Trial)) -> B
   claim if succeeds and result { @best_size.is_below(old @best_size) }
   claim if succeeds and not result { identical(@best, old @best) and @rules_out(kind, sites) }
 
-  program = cuts.apply(@best, kind, sites)
+  program = cuts.apply(@best, @run, kind, sites)
   digest = digest_of(program)
   if @rejected.has(digest) {
     @recalled += 1
@@ -288,6 +295,7 @@ fn Search.attempt(edit self, kind: Kind, sites: [Site], observe: fn(Trial)) -> B
   }
 
   @best_size = size.of(candidate.program)
+  @run = history_of(candidate, @steps)
   @best = candidate
   true
 }

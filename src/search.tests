@@ -5,8 +5,10 @@ const max_steps = 1000
 
 // Tries every single cut afresh, with no memory of earlier candidates.
 fn can_shrink(source: Verified, pass: Pass) -> Bool {
-  Kind.all.any(kind => cuts.sites(source, kind).any(site => {
-    pass.error_on(verifier.verify(cuts.apply(source, kind, [site])), max_steps)
+  is_wrong_code = pass.error_on(source, max_steps) is some(:wrong_code(_))
+  run = if is_wrong_code { history.of(source, max_steps) } else { none }
+  Kind.all.any(kind => cuts.sites(source, run, kind).any(site => {
+    pass.error_on(verifier.verify(cuts.apply(source, run, kind, [site])), max_steps)
       == pass.error_on(source, max_steps)
   }))
 }
@@ -116,4 +118,22 @@ test "a chain that fold follows takes far fewer tests than it has steps" (
 
   (search, ending) = reduced(text, :fold, budget: 250)
   expect ending == :minimal and search.best.program.code.size <= 5
+}
+
+// No cut of the loop leaves its sum as it is, and nothing works that out without running it.
+test "a number that a loop works out is replaced with its value" {
+  var text = "func @f -> bool / jump ^x(9, 1) / ^x(%i: int, %v0: int):"
+  for step in 0..20 {
+    text.add(" / %m{step}: int = mul %v{step}, 31 / %v{step + 1}: int = add %m{step}, %i")
+  }
+
+  text.add(" / %j: int = sub %i, 1 / %z: bool = eq %j, 0 / branch %z, ^y, ^x(%j, %v20) / ^y:")
+  :returns(:int(sum)) = wrong_code.behavior_of(
+    samples.verified("{text.replace("-> bool", "-> int")} / ret %v20"),
+    max_steps,
+  ).outcome else panic("the loop ends")
+
+  (search, ending) =
+    reduced("{text} / %a: bool = lt %v20, {sum} / %b: bool = not %a / ret %b", :peephole)
+  expect ending == :minimal and search.best.program.code.size == 4
 }

@@ -15,7 +15,10 @@ pub data Behavior { outcome: Outcome, printed: [u8; 32] }
 
 pub fn behavior_of(source: Verified, steps: Size) -> Behavior {
   var hash = Sha256.new()
-  outcome = machine.run(source, steps, number => hash.add(u32.wrap(number).le_bytes()))
+  outcome = machine.run(source, steps, event => {
+    if event is :prints(number) { hash.add(u32.wrap(number).le_bytes()) }
+  })
+
   Behavior { outcome, printed: hash.digest() }
 }
 

@@ -7,6 +7,7 @@ import ./constants
 import ./history { History }
 import ./patch { Patch }
 import ./size
+import ./splice
 import ./verifier { Verified }
 import ./well_formed { has_one_way_in }
 
@@ -14,6 +15,7 @@ import ./well_formed { has_one_way_in }
 // the last three, the index of an operand.
 pub table Kind    | summary: Str {
   drop_function   | "drop a function, and use 0 or false for its calls"
+  merge_function  | "for wrong code, merge a function that has one ret into its only call"
   last_value      | "for wrong code, use the value that a result or a parameter last had"
   keep_major_edge | "collapse a branch to the side that leads to more blocks"
   return_early    | "return 0 or false in place of a jump or a branch"
@@ -58,6 +60,7 @@ pub spec fn is_site(source: Verified, run: History?, kind: Kind, at: Int) -> Boo
     :return_early => op is :jump | :branch
     :zero_result => has_result or op is :print
     :one_result => has_result
+    :merge_function => run is not none and splice.mergeable_calls(source).get(at) is some(true)
     :last_value => has_result and run is some(seen) and seen.last_values.get(at) is some(some(_))
     :known_result => constants.known_values(source).get(at) is some(some(_))
     :merge_block => op is :jump
@@ -95,6 +98,7 @@ pub fn sites(source: Verified, run: History?, kind: Kind) -> List<Site> {
   code = program.code
   count = if kind.is_on_operands() { program.operands.size } else { code.size }
   known = if kind is :known_result { constants.known_values(source) } else { [] }
+  is_mergeable = if kind is :merge_function { splice.mergeable_calls(source) } else { [] }
   var found = List<Site>()
   for at in 0..count {
     invariant every site: Site {
@@ -108,6 +112,7 @@ pub fn sites(source: Verified, run: History?, kind: Kind) -> List<Site> {
       :zero_result => code[at].has_value() or code[at].op is :print
       :known_result => known[at] is not none
       :one_result => code[at].has_value()
+      :merge_function => is_mergeable[at]
       :last_value => code[at].has_value() and last_value(run, at) is not none
       :merge_block => code[at].op is :jump and source.block_at(goal_of(program, at)).incoming == 1
       :bypass_block => can_bypass(source, at)
@@ -130,6 +135,7 @@ pub fn apply(source: Verified, run: History?, kind: Kind, chosen: [Site]) -> Pro
 
   program = source.program
   if kind.is_on_operands() { return simplify_operands(program, kind, chosen) }
+  if kind is :merge_function { return splice.merge_calls(source, chosen) }
 
   var patch = Patch.new(source)
   match kind {
@@ -142,7 +148,7 @@ pub fn apply(source: Verified, run: History?, kind: Kind, chosen: [Site]) -> Pro
     }
     :merge_block => merge_blocks(source, run, chosen, edit patch)
     :bypass_block => bypass_blocks(program, chosen, edit patch)
-    :zero_operand | :one_operand | :halve_operand => panic("these need no patch")
+    :merge_function | :zero_operand | :one_operand | :halve_operand => panic("these need no patch")
   }
 
   prove kind is :keep_major_edge | :keep_minor_edge | :return_early | :merge_block
@@ -152,7 +158,7 @@ pub fn apply(source: Verified, run: History?, kind: Kind, chosen: [Site]) -> Pro
 
 pub fn Kind.is_on_operands(self) -> Bool { self is :zero_operand | :one_operand | :halve_operand }
 
-pub fn Kind.is_for_wrong_code(self) -> Bool { self is :last_value }
+pub fn Kind.is_for_wrong_code(self) -> Bool { self is :merge_function | :last_value }
 
 fn last_value(run: History?, at: Int) -> Operand? { (try run).last_values[at] }
 

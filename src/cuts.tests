@@ -1,6 +1,7 @@
 import random
 import ./generator
 import ./passes { Pass }
+import ./plain_machine
 import ./runnable
 import ./samples
 
@@ -141,4 +142,30 @@ test "a last value is from the last call, and what never ran has none" {
 test "without a run, there are no cuts for wrong code" (seed: u64) {
   source = runnable.generate(seed, 4, 5)
   expect Kind.all.all(kind => not kind.is_for_wrong_code() or sites(source, none, kind).is_empty())
+}
+
+test "a function is merged into its only call" {
+  caller = "{head} print 1 / %a: int = call @g(%n) / print %a / ret %a / func @g(%m: int) -> int /"
+  expect gives(:merge_function, "{caller} %b: int = add %m, 1 / ret %b", [
+    "{head} print 1 / %b: int = add %n, 1 / print %b / ret %b",
+  ])
+  expect gives(:merge_function, "{caller} jump ^y / ^x(%b: int): / ret %b / ^y: / jump ^x(%m)", [
+    "{head} print 1 / jump ^y / ^y: / jump ^x(%n) / ^x(%b: int): / print %b / ret %b",
+  ])
+  expect gives(:merge_function, "{caller} branch true, ^x, ^y / ^x: / ret 1 / ^y: / ret 2", [])
+  expect gives(:merge_function, "{caller} jump ^x / ^x: / jump ^x", [])
+  expect gives(:merge_function, "{caller} %b: int = call @g(0) / ret %b", [])
+  expect gives(:merge_function, "{head} %a: int = call @f(0) / ret %a", [])
+}
+
+test "merging functions doesn't change what a program does" (seed: u64) {
+  var rng = random.new(seed)
+  source = each(generator.generate(seed, 4, 3), runnable.generate(seed, 8, 5))
+  run = history.of(source, 0)
+  chosen = sites(source, run, :merge_function).filter(_ => rng.chance(0.8))
+  before = plain_machine.run(source.program, 1000)
+  if chosen.is_empty() or before.outcome is :runs_out_of_steps { return }
+  merged = verifier.verify(apply(source, run, :merge_function, chosen))
+  after = plain_machine.run(merged.program, before.steps)
+  expect after.printed == before.printed and after.outcome == before.outcome
 }

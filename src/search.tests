@@ -1,3 +1,4 @@
+import ./chains
 import ./generator
 import ./samples
 
@@ -136,4 +137,23 @@ test "a number that a loop works out is replaced with its value" {
   (search, ending) =
     reduced("{text} / %a: bool = lt %v20, {sum} / %b: bool = not %a / ret %b", :peephole)
   expect ending == :minimal and search.best.program.code.size == 4
+}
+
+test "an exact number that's passed down a chain doesn't keep the chain" {
+  set_time_limit(120s)
+  input = chains.chain(60, each(chains.Order.all), each(chains.Link.all), each(chains.Top.all))
+  var search = Search.start(input, :peephole, budget: 300, steps: 5000)
+  expect search.reduce(_ => {}) == :minimal
+  expect search.best.program.code.size <= 12
+}
+
+test "a wrong number that's passed down a chain doesn't keep the chain" {
+  var text = "func @main -> int / %m: int = mul 65536, 65536 / %x: int = div %m, 65536"
+  for index in 0..100 {
+    text.add(" / %y: int = add %x, 1 / %r: int = call @f{index}(%y) / ret 0")
+    text.add(" / func @f{index}(%x: int) -> int")
+  }
+
+  (search, ending) = reduced("{text} / print %x / ret 0", :peephole, budget: 300)
+  expect ending == :minimal and search.best.program.code.size == 5
 }

@@ -1,0 +1,55 @@
+// Programs that `peephole` only gets wrong because of one exact number, which is passed down
+// through many functions that each change it.
+import random
+import ./samples
+import ./verifier { Verified }
+
+// How the functions after the first are listed.
+pub type Order = callers_first | callees_first | shuffled
+
+// What each function does besides changing the number.
+pub type Link = nothing | prints | loops
+
+// What the first function does with the chain.
+pub type Top = returns | prints
+
+// Each link adds 3, so the last function gets 7 + 3 * length, which is where `lt` has a tie.
+pub fn chain(length: Int, order: Order, link: Link, top: Top) -> Verified {
+  var functions = List.filled_by(length, index => {
+    "func @f{index}(%x: int) -> bool / {body(link, "call @f{index + 1}")}"
+  })
+
+  functions.push("""
+    func @f{length}(%x: int) -> bool / %less: bool = lt %x, {7 + 3 * length}
+    %r: bool = not %less / ret %r
+    """)
+  var rng = random.new(1)
+  match order {
+    :callers_first => {}
+    :callees_first => functions.reverse()
+    :shuffled => rng.shuffle(edit functions)
+  }
+
+  samples.verified("func @main -> bool / {main_body(top)} / {functions.join(" / ")}")
+}
+
+fn body(link: Link, call: Str) -> Text {
+  passes_on = "%y: int = add %x, 3 / %r: bool = {call}(%y)"
+  match link {
+    :nothing => "{passes_on} / ret %r"
+    :prints => "print %x / {passes_on} / print %y / ret %r"
+    :loops => """
+      jump ^loop(%x, 3) / ^loop(%a: int, %i: int): / %y: int = add %a, 1 / %j: int = sub %i, 1
+      %more: bool = lt 0, %j / branch %more, ^loop(%y, %j), ^out
+      ^out: / %r: bool = {call}(%y) / ret %r
+      """
+  }
+}
+
+fn main_body(top: Top) -> Text {
+  shows = "%n: int = select %r, 1, 0 / print %n"
+  match top {
+    :returns => "%r: bool = call @f0(7) / ret %r"
+    :prints => "%r: bool = call @f0(7) / {shows} / ret false"
+  }
+}

@@ -1,0 +1,96 @@
+// Moves functions into their callers. A chain of calls can't be shortened by dropping a function,
+// since what's below it would no longer run.
+import ./bytecode { Position, Program }
+import ./patch { Patch }
+import ./verifier { Verified }
+
+// A part of the source that's still to be written.
+data Span { start: Int, end: Int }
+
+// For each instruction, whether it's the only call of a function that has just one `ret`. The first
+// function is left out, since a run starts there.
+pub fn mergeable_calls(source: Verified) -> List<Bool> {
+  program = source.program
+  var calls = List.filled(program.code.size, u32(0))
+  var returns = List.filled(program.code.size, u32(0))
+  for at, instruction in program.code {
+    if instruction.op is :call { calls[callee_of(program, at)] += 1 }
+    if instruction.op is :ret { returns[source.block_at(at).function] += 1 }
+  }
+
+  List.filled_by(program.code.size, at => {
+    if program.code[at].op is not :call { return false }
+    callee = callee_of(program, at)
+    callee != 0 and calls[callee] == 1 and returns[callee] == 1
+  })
+}
+
+// Puts each callee's blocks in its call's place, without its header, its parameters or its `ret`.
+// The block that returns goes last, so that the rest of the caller's block can follow on from it.
+// If all the functions of a ring are merged, they're dropped, since nothing else calls them.
+pub fn merge_calls(source: Verified, calls: [Position]) -> Program {
+  claim if calls.size > 0 { result.code.size < source.program.code.size }
+
+  program = source.program
+  code = program.code
+  var patch = Patch.new(source), is_due = List.filled(code.size, true)
+  var is_merged = List.filled(code.size, false)
+  for call in calls {
+    operands = program.operands_of(call)
+    callee = bytecode.target_of(operands)
+    for index in 1..operands.size { patch.replace(callee + index, operands[index]) }
+    patch.replace(call, program.operands_of(extent(source, callee).ret)[0])
+    is_merged[callee] = true
+    is_due[call] = false
+  }
+
+  var pending = List<Span>()
+  for header, instruction in reverse code {
+    if instruction.op is :func and not is_merged[header] {
+      pending.push(Span { start: header, end: extent(source, header).end })
+    }
+  }
+
+  var out = Program.new(), positions = List.filled(code.size, u32(0))
+  while pending.pop() is some(span) {
+    for at in span.start..span.end {
+      if replace(edit is_due[at], false) {
+        positions[at] = out.add(code[at].op, code[at].yields)
+        for operand in program.operands_of(at) { out.add_operand(patch.resolve(operand)) }
+      } else {
+        pending.push(Span { start: at + 1, end: span.end })
+        push_body(source, callee_of(program, at), edit pending)
+        break
+      }
+    }
+  }
+
+  out.renumber(positions)
+  out
+}
+
+fn callee_of(program: Program, call: Int) -> Int { bytecode.target_of(program.operands_of(call)) }
+
+// A function's last `ret`, if it has any, and the position after the function.
+data Extent { ret: Int, end: Int }
+
+fn extent(source: Verified, function: Int) -> Extent {
+  var found = Extent { ret: function, end: function }
+  for block in source.blocks[source.block_id(function)..] {
+    if block.function != function { break }
+    if source.program.code[block.terminator].op is :ret { found.ret = block.terminator }
+    found.end = block.terminator + 1
+  }
+
+  found
+}
+
+// The spans are written in the opposite order to the one that they're pushed in.
+fn push_body(source: Verified, function: Int, edit pending: List<Span>) {
+  Extent { ret, end } = extent(source, function)
+  body = function + 1 + source.program.parameter_count(function)
+  last_block = max(Int(source.block_at(ret).header), body)
+  pending.push(Span { start: last_block, end: ret })
+  pending.push(Span { start: ret + 1, end })
+  pending.push(Span { start: body, end: last_block })
+}

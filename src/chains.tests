@@ -8,7 +8,7 @@ import ./verifier { Verified }
 pub type Order = callers_first | callees_first | shuffled
 
 // What each function does besides changing the number.
-pub type Link = nothing | prints | loops
+pub type Link = nothing | prints | loops | guards | forks | branches_on_answer
 
 // What the first function does with the chain.
 pub type Top = returns | prints
@@ -43,6 +43,15 @@ fn body(link: Link, call: Str) -> Text {
       %more: bool = lt 0, %j / branch %more, ^loop(%y, %j), ^out
       ^out: / %r: bool = {call}(%y) / ret %r
       """
+    :guards => """
+      %bad: bool = lt %x, 0 / branch %bad, ^no, ^go / ^no: / ret false / ^go: / {passes_on} / ret %r
+      """
+    :forks => """
+      %bit: int = and %x, 1 / %even: bool = eq %bit, 0 / branch %even, ^even, ^odd
+      ^even: / {passes_on} / ret %r / ^odd: / %z: int = sub %x, -3 / %s: bool = {call}(%z) / ret %s
+      """
+    :branches_on_answer =>
+      "{passes_on} / branch %r, ^yes, ^no / ^yes: / ret true / ^no: / ret false"
   }
 }
 

@@ -7,7 +7,7 @@ import ./constants
 import ./history { History }
 import ./patch { Patch }
 import ./size
-import ./splice
+import ./splice { Shortcut }
 import ./verifier { Verified }
 import ./well_formed { has_one_way_in }
 
@@ -15,6 +15,7 @@ import ./well_formed { has_one_way_in }
 // the last three, the index of an operand.
 pub table Kind    | summary: Str {
   drop_function   | "drop a function, and use 0 or false for its calls"
+  call_directly   | "for wrong code, repeat a function's last call without those that led to it"
   merge_function  | "for wrong code, merge a function that has one ret into its only call"
   last_value      | "for wrong code, use the value that a result or a parameter last had"
   keep_major_edge | "collapse a branch to the side that leads to more blocks"
@@ -60,6 +61,7 @@ pub spec fn is_site(source: Verified, run: History?, kind: Kind, at: Int) -> Boo
     :return_early => op is :jump | :branch
     :zero_result => has_result or op is :print
     :one_result => has_result
+    :call_directly => op is :func and shortcut_to(program, run, at) is not none
     :merge_function => run is not none and splice.mergeable_calls(source).get(at) is some(true)
     :last_value => has_result and run is some(seen) and seen.last_values.get(at) is some(some(_))
     :known_result => constants.known_values(source).get(at) is some(some(_))
@@ -112,6 +114,7 @@ pub fn sites(source: Verified, run: History?, kind: Kind) -> List<Site> {
       :zero_result => code[at].has_value() or code[at].op is :print
       :known_result => known[at] is not none
       :one_result => code[at].has_value()
+      :call_directly => code[at].op is :func and shortcut_to(program, run, at) is not none
       :merge_function => is_mergeable[at]
       :last_value => code[at].has_value() and last_value(run, at) is not none
       :merge_block => code[at].op is :jump and source.block_at(goal_of(program, at)).incoming == 1
@@ -136,6 +139,7 @@ pub fn apply(source: Verified, run: History?, kind: Kind, chosen: [Site]) -> Pro
   program = source.program
   if kind.is_on_operands() { return simplify_operands(program, kind, chosen) }
   if kind is :merge_function { return splice.merge_calls(source, chosen) }
+  if kind is :call_directly { return call_deepest(source, run, chosen) }
 
   var patch = Patch.new(source)
   match kind {
@@ -148,7 +152,8 @@ pub fn apply(source: Verified, run: History?, kind: Kind, chosen: [Site]) -> Pro
     }
     :merge_block => merge_blocks(source, run, chosen, edit patch)
     :bypass_block => bypass_blocks(program, chosen, edit patch)
-    :merge_function | :zero_operand | :one_operand | :halve_operand => panic("these need no patch")
+    :merge_function | :call_directly | :zero_operand | :one_operand | :halve_operand =>
+      panic("these need no patch")
   }
 
   prove kind is :keep_major_edge | :keep_minor_edge | :return_early | :merge_block
@@ -158,9 +163,22 @@ pub fn apply(source: Verified, run: History?, kind: Kind, chosen: [Site]) -> Pro
 
 pub fn Kind.is_on_operands(self) -> Bool { self is :zero_operand | :one_operand | :halve_operand }
 
-pub fn Kind.is_for_wrong_code(self) -> Bool { self is :merge_function | :last_value }
+pub fn Kind.is_for_wrong_code(self) -> Bool {
+  self is :merge_function | :call_directly | :last_value
+}
 
 fn last_value(run: History?, at: Int) -> Operand? { (try run).last_values[at] }
+
+fn shortcut_to(program: Program, run: History?, function: Int) -> Shortcut? {
+  splice.shortcut_to(program, try run, function)
+}
+
+// Of the chosen functions, only the one whose last call was deepest is called directly.
+fn call_deepest(source: Verified, run: History?, functions: [Site]) -> Program {
+  shortcuts = functions.filter_map(function => shortcut_to(source.program, run, function))
+  deepest = shortcuts.max_by(shortcut => shortcut.depth) else panic("a site has a shortcut")
+  splice.take_shortcut(source, deepest)
+}
 
 fn one(wanted: Type) -> Operand {
   if wanted is :bool { :bool(true) } else { :int(1) }

@@ -169,3 +169,22 @@ test "merging functions doesn't change what a program does" (seed: u64) {
   after = plain_machine.run(merged.program, before.steps)
   expect after.printed == before.printed and after.outcome == before.outcome
 }
+
+test "a function can be called directly, as it last was" {
+  below = """
+    func @h(%n: int) -> int / %a: bool = call @other / %b: int = call @k(%n, true) / ret %b
+    func @k(%n: int, %t: bool) -> int / ret %n / func @other -> bool / ret true
+    """
+  text = """
+    func @f -> int / %a: int = call @g(1) / %b: int = call @g(2) / ret %a
+    func @g(%n: int) -> int / %m: int = add %n, 5 / %a: int = call @h(%m) / ret %a / {below}
+    """
+  to_h = "func @f -> int / %a: int = call @h(7) / %b: int = call @h(7) / ret %a / {below}"
+  to_k = to_h.replace("@h(7)", "@k(7, true)")
+  expect gives(:call_directly, text, [to_h, to_k])
+
+  source = samples.verified(text)
+  run = history.of(source, 500)
+  expect apply(source, run, :call_directly, sites(source, run, :call_directly))
+    == samples.program(to_k)
+}

@@ -17,8 +17,11 @@ pub fn Outcome.message(self) -> Text {
   }
 }
 
-// What a run does, as it happens. It gives a value to a result or a parameter.
-pub type Event = prints(i32) | gives(Position, Operand)
+// What a run does, as it happens.
+pub type Event =
+  | prints(i32)
+  | gives(Position, Operand)      // a value to a result or a parameter
+  | calls(Position, depth: Size)  // a function, and then this many calls are in progress
 
 // A value, and the depth of the call that gave it.
 data Slot { value: Operand = :int(0), depth: Size = 0 }
@@ -93,7 +96,11 @@ pub fn run<E>(source: Verified, steps: Size, observe: fn(Event) fails E) -> Outc
 
         arguments.clear()
         for argument in transfer[1..] { arguments.push(memory.get(argument)) }
-        if op is :call { memory.frames.push(Frame { call: u32(at) }) }
+        if op is :call {
+          memory.frames.push(Frame { call: u32(at) })
+          observe(:calls(u32(bytecode.target_of(transfer)), memory.frames.size))
+        }
+
         at = bytecode.target_of(transfer)
         continue
       }

@@ -1,8 +1,43 @@
-// Moves functions into their callers. A chain of calls can't be shortened by dropping a function,
-// since what's below it would no longer run.
-import ./bytecode { Position, Program }
+// Two ways to shorten a chain of calls. Dropping a function won't do, since what's below it would
+// no longer run.
+import ./bytecode { Operand, Position, Program }
+import ./history { History }
 import ./patch { Patch }
 import ./verifier { Verified }
+
+// The operands of a call, which can take the place of each call of the function `outer`.
+pub data Shortcut { outer: Position, depth: Size, call: List<Operand> }
+
+// Returns a way to make a function's last call again, without the calls that led to it.
+pub fn shortcut_to(program: Program, run: History, function: Int) -> Shortcut? {
+  entry = try run.last_entries.get(function)
+  if entry.outer == 0 or entry.outer == function { return none }
+  if program.code[entry.outer].yields != program.code[function].yields { return none }
+  var call: List<Operand> = [:target(u32(function))]
+  for index in 1..=program.parameter_count(function) {
+    call.push(try run.last_values[function + index])
+  }
+
+  Shortcut { outer: entry.outer, depth: entry.depth, call }
+}
+
+// Drops the outer function. Those between are left for other cuts.
+pub fn take_shortcut(source: Verified, shortcut: Shortcut) -> Program {
+  claim result.code.size < source.program.code.size
+
+  program = source.program
+  outer = shortcut.outer
+  var out = Program.new(), positions = List.filled(program.code.size, u32(0))
+  for at, instruction in program.code {
+    if source.block_at(at).function == outer { continue }
+    is_redirected = instruction.op is :call and callee_of(program, at) == outer
+    operands = if is_redirected { shortcut.call[..] } else { program.operands_of(at) }
+    positions[at] = out.add(instruction.op, instruction.yields, operands)
+  }
+
+  out.renumber(positions)
+  out
+}
 
 // A part of the source that's still to be written.
 data Span { start: Int, end: Int }

@@ -10,8 +10,9 @@ pub type Order = callers_first | callees_first | shuffled
 // What each function does besides changing the number.
 pub type Link = nothing | prints | loops | guards | forks | branches_on_answer
 
-// What the first function does with the chain.
-pub type Top = returns | prints
+// What the first function does with the chain. In the last two, it also calls it with other
+// numbers, so the exact one isn't the last that's passed.
+pub type Top = returns | prints | calls_again | loops
 
 // Each link adds 3, so the last function gets 7 + 3 * length, which is where `lt` has a tie.
 pub fn chain(length: Int, order: Order, link: Link, top: Top) -> Verified {
@@ -60,5 +61,10 @@ fn main_body(top: Top) -> Text {
   match top {
     :returns => "%r: bool = call @f0(7) / ret %r"
     :prints => "%r: bool = call @f0(7) / {shows} / ret false"
+    :calls_again => "%r: bool = call @f0(7) / %other: bool = call @f0(8) / ret %r"
+    :loops => """
+      jump ^loop(5) / ^loop(%i: int): / %r: bool = call @f0(%i) / {shows} / %j: int = add %i, 1
+      %done: bool = eq %j, 10 / branch %done, ^out, ^loop(%j) / ^out: / ret false
+      """
   }
 }

@@ -12,9 +12,10 @@ import ./verifier { Verified }
 import ./well_formed { has_one_way_in }
 
 // Those that tend to remove the most come first. A site is the position of an instruction, or for
-// the last three, the index of an operand.
+// a kind that ends in `_operand`, the index of an operand.
 pub table Kind    | summary: Str {
   drop_function   | "drop a function, and use 0 or false for its calls"
+  tied_operand    | "for wrong code, use the number that a comparison's input had at its last tie"
   call_directly   | "for wrong code, repeat a function's last call without those that led to it"
   merge_function  | "for wrong code, merge a function that has one ret into its only call"
   last_value      | "for wrong code, use the value that a result or a parameter last had"
@@ -41,10 +42,11 @@ pub spec fn is_site(source: Verified, run: History?, kind: Kind, at: Int) -> Boo
   opaque
 
   program = source.program
-  if kind is :zero_operand | :one_operand | :halve_operand {
+  if kind is :tied_operand | :zero_operand | :one_operand | :halve_operand {
     operand = program.operands.get(at) else return false
     return match (kind, operand) {
       (:zero_operand | :one_operand, :value(_)) => true
+      (:tied_operand, :value(_)) => run is some(seen) and seen.last_ties.has(at)
       (:zero_operand, :bool(truth)) => truth
       (:zero_operand | :halve_operand, :int(number)) => number != 0
       (:one_operand, :int(number)) => number != 0 and number != 1
@@ -76,7 +78,7 @@ pub spec fn is_site(source: Verified, run: History?, kind: Kind, at: Int) -> Boo
     :forward_first => has_result and can_forward(program, at, 0)
     :forward_second => has_result and can_forward(program, at, 1)
     :forward_third => has_result and can_forward(program, at, 2)
-    :zero_operand | :one_operand | :halve_operand => false
+    :tied_operand | :zero_operand | :one_operand | :halve_operand => false
   }
 }
 
@@ -120,8 +122,8 @@ pub fn sites(source: Verified, run: History?, kind: Kind) -> List<Site> {
       :merge_block => code[at].op is :jump and source.block_at(goal_of(program, at)).incoming == 1
       :bypass_block => can_bypass(source, at)
       :forward_first | :forward_second | :forward_third => forwarded(program, at, kind) is not none
-      :zero_operand | :one_operand | :halve_operand =>
-        simpler_operand(program, at, kind) is not none
+      :tied_operand | :zero_operand | :one_operand | :halve_operand =>
+        simpler_operand(program, run, at, kind) is not none
     }
 
     prove is_available == is_site(source, run, kind, at) by { cases kind }
@@ -137,7 +139,7 @@ pub fn apply(source: Verified, run: History?, kind: Kind, chosen: [Site]) -> Pro
   claim size.is_smaller(result, source.program)
 
   program = source.program
-  if kind.is_on_operands() { return simplify_operands(program, kind, chosen) }
+  if kind.is_on_operands() { return simplify_operands(program, run, kind, chosen) }
   if kind is :merge_function { return splice.merge_calls(source, chosen) }
   if kind is :call_directly { return call_deepest(source, run, chosen) }
 
@@ -152,8 +154,8 @@ pub fn apply(source: Verified, run: History?, kind: Kind, chosen: [Site]) -> Pro
     }
     :merge_block => merge_blocks(source, run, chosen, edit patch)
     :bypass_block => bypass_blocks(program, chosen, edit patch)
-    :merge_function | :call_directly | :zero_operand | :one_operand | :halve_operand =>
-      panic("these need no patch")
+    :merge_function | :call_directly | :tied_operand | :zero_operand | :one_operand
+      | :halve_operand => panic("these need no patch")
   }
 
   prove kind is :keep_major_edge | :keep_minor_edge | :return_early | :merge_block
@@ -161,10 +163,12 @@ pub fn apply(source: Verified, run: History?, kind: Kind, chosen: [Site]) -> Pro
   patch.apply()
 }
 
-pub fn Kind.is_on_operands(self) -> Bool { self is :zero_operand | :one_operand | :halve_operand }
+pub fn Kind.is_on_operands(self) -> Bool {
+  self is :tied_operand | :zero_operand | :one_operand | :halve_operand
+}
 
 pub fn Kind.is_for_wrong_code(self) -> Bool {
-  self is :merge_function | :call_directly | :last_value
+  self is :tied_operand | :call_directly | :merge_function | :last_value
 }
 
 fn last_value(run: History?, at: Int) -> Operand? { (try run).last_values[at] }
@@ -304,10 +308,11 @@ fn forwarded(program: Program, at: Int, kind: Kind) -> Operand? {
 }
 
 // Returns the constant that this kind of cut would use for an operand, if that's a step forward.
-fn simpler_operand(program: Program, index: Int, kind: Kind) -> Operand? {
+fn simpler_operand(program: Program, run: History?, index: Int, kind: Kind) -> Operand? {
   operand = program.operands[index]
   constant: Operand = match (kind, operand) {
     (_, :target(_)) => return none
+    (:tied_operand, :value(_)) => :int(try (try run).last_ties.get(index))
     (:zero_operand, _) => bytecode.zero(program.type_of(operand))
     (:one_operand, _) => one(program.type_of(operand))
     (:halve_operand, :int(number)) => :int(number / 2)
@@ -318,7 +323,7 @@ fn simpler_operand(program: Program, index: Int, kind: Kind) -> Operand? {
   if is_simpler { constant } else { none }
 }
 
-fn simplify_operands(program: Program, kind: Kind, indexes: [Site]) -> Program {
+fn simplify_operands(program: Program, run: History?, kind: Kind, indexes: [Site]) -> Program {
   claim if indexes.size > 0 { size.is_smaller(result, program) }
 
   var out = program
@@ -331,7 +336,7 @@ fn simplify_operands(program: Program, kind: Kind, indexes: [Site]) -> Program {
 
     out.set_operand(
       index,
-      simpler_operand(program, index, kind) else panic("a site can be simpler"),
+      simpler_operand(program, run, index, kind) else panic("a site can be simpler"),
     )
   }
 

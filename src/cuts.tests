@@ -188,3 +188,18 @@ test "a function can be called directly, as it last was" {
   expect apply(source, run, :call_directly, sites(source, run, :call_directly))
     == samples.program(to_k)
 }
+
+test "a comparison's input can become what it was at a tie, though that wasn't its last value" {
+  top = "func @f -> int / jump ^x(0) / ^x(%i: int): / %never: bool = lt %i, -1 / %tied: bool ="
+  tail = "/ %j: int = add %i, 1 / %z: bool = eq %j, 9 / branch %z, ^y, ^x(%j) / ^y: / ret 0"
+  at_end = tail.replace("eq %j", "eq 9")
+  expect gives(:tied_operand, "{top} lt %i, 4 {tail}", [
+    "{top} lt 4, 4 {tail}",
+    "{top} lt %i, 4 {at_end}",
+  ])
+  expect gives(:tied_operand, "{top} lt %i, %i {tail}", [
+    "{top} lt 8, %i {tail}",
+    "{top} lt %i, 8 {tail}",
+    "{top} lt %i, %i {at_end}",
+  ])
+}

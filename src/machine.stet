@@ -22,6 +22,7 @@ pub type Event =
   | prints(i32)
   | gives(Position, Operand)      // a value to a result or a parameter
   | calls(Position, depth: Size)  // a function, and then this many calls are in progress
+  | ties(Position, i32)           // the two inputs of a comparison, which are both this
 
 // A value, and the depth of the call that gave it.
 data Slot { value: Operand = :int(0), depth: Size = 0 }
@@ -113,6 +114,10 @@ pub fn run<E>(source: Verified, steps: Size, observe: fn(Event) fails E) -> Outc
           | :less | :invert | :select => {
         inputs.clear()
         for operand in operands { inputs.push(memory.get(operand)) }
+        if op is :equal | :less and inputs is [:int(left), :int(right)] and left == right {
+          observe(:ties(u32(at), left))
+        }
+
         given = constants.evaluate(op, inputs)
         if given is none { return :divides_by_zero }
       }

@@ -162,9 +162,9 @@ pub fn Search.reduce(edit self, observe: fn(Trial)) -> Ending {
 
   {
     // A cut of an operand removes nothing, so it waits until the program is small and tests are
-    // cheap.
-    @cut_in_batches(Kind.all.filter(kind => not kind.is_on_operands()), observe)
-    @cut_in_batches(Kind.all.filter(kind => kind.is_on_operands()), observe)
+    // cheap. The one for wrong code doesn't wait, since the program may not get small without it.
+    @cut_in_batches(Kind.all.filter(kind => not waits(kind)), observe)
+    @cut_in_batches(Kind.all.filter(waits), observe)
     @cut_singly(observe)
   } catch _ {
     return :out_of_budget
@@ -172,6 +172,8 @@ pub fn Search.reduce(edit self, observe: fn(Trial)) -> Ending {
 
   :minimal
 }
+
+fn waits(kind: Kind) -> Bool { kind.is_on_operands() and not kind.is_for_wrong_code() }
 
 // Cuts each kind's sites all at once, then in halves, then in quarters and so on. A kind is
 // repeated for as long as it removes an eighth of the program, so a failure in one place is found

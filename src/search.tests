@@ -142,7 +142,7 @@ test "a number that a loop works out is replaced with its value" {
 test "an exact number that's passed down a chain doesn't keep the chain" {
   set_time_limit(120s)
   input = chains.chain(60, each(chains.Order.all), each(chains.Link.all), each(chains.Top.all))
-  var search = Search.start(input, :peephole, budget: 300, steps: 5000)
+  var search = Search.start(input, :peephole, budget: 300, steps: 10_000)
   expect search.reduce(_ => {}) == :minimal
   expect search.best.program.code.size <= 12
 }

@@ -15,8 +15,10 @@ import ./well_formed { has_one_way_in }
 // a kind that ends in `_operand`, the index of an operand.
 pub table Kind    | summary: Str {
   drop_function   | "drop a function, and use 0 or false for its calls"
+  drop_uncalled   | "for wrong code, drop a function that was never called"
   tied_operand    | "for wrong code, use the number that a comparison's input had at its last tie"
   call_directly   | "for wrong code, repeat a function's last call without those that led to it"
+  keep_last_edge  | "for wrong code, collapse a branch to the side that it last took"
   merge_function  | "for wrong code, merge a function that has one ret into its only call"
   last_value      | "for wrong code, use the value that a result or a parameter last had"
   keep_major_edge | "collapse a branch to the side that leads to more blocks"
@@ -63,6 +65,8 @@ pub spec fn is_site(source: Verified, run: History?, kind: Kind, at: Int) -> Boo
     :return_early => op is :jump | :branch
     :zero_result => has_result or op is :print
     :one_result => has_result
+    :drop_uncalled => op is :func and is_uncalled(run, at)
+    :keep_last_edge => op is :branch and last_side(run, at) is not none
     :call_directly => op is :func and shortcut_to(program, run, at) is not none
     :merge_function => run is not none and splice.mergeable_calls(source).get(at) is some(true)
     :last_value => has_result and run is some(seen) and seen.last_values.get(at) is some(some(_))
@@ -116,6 +120,8 @@ pub fn sites(source: Verified, run: History?, kind: Kind) -> List<Site> {
       :zero_result => code[at].has_value() or code[at].op is :print
       :known_result => known[at] is not none
       :one_result => code[at].has_value()
+      :drop_uncalled => code[at].op is :func and is_uncalled(run, at)
+      :keep_last_edge => code[at].op is :branch and last_side(run, at) is not none
       :call_directly => code[at].op is :func and shortcut_to(program, run, at) is not none
       :merge_function => is_mergeable[at]
       :last_value => code[at].has_value() and last_value(run, at) is not none
@@ -145,8 +151,8 @@ pub fn apply(source: Verified, run: History?, kind: Kind, chosen: [Site]) -> Pro
 
   var patch = Patch.new(source)
   match kind {
-    :drop_function => drop_functions(program, chosen, edit patch)
-    :keep_major_edge | :keep_minor_edge | :return_early =>
+    :drop_function | :drop_uncalled => drop_functions(program, chosen, edit patch)
+    :keep_major_edge | :keep_minor_edge | :keep_last_edge | :return_early =>
       cut_edges(source, run, kind, chosen, edit patch)
     :zero_result | :one_result | :known_result | :last_value | :forward_first | :forward_second
         | :forward_third => {
@@ -158,7 +164,7 @@ pub fn apply(source: Verified, run: History?, kind: Kind, chosen: [Site]) -> Pro
       | :halve_operand => panic("these need no patch")
   }
 
-  prove kind is :keep_major_edge | :keep_minor_edge | :return_early | :merge_block
+  prove kind is :keep_major_edge | :keep_minor_edge | :keep_last_edge | :return_early | :merge_block
     or (program.code[chosen[0]].op.role is not :terminator and patch.changes_at(chosen[0]))
   patch.apply()
 }
@@ -168,10 +174,18 @@ pub fn Kind.is_on_operands(self) -> Bool {
 }
 
 pub fn Kind.is_for_wrong_code(self) -> Bool {
-  self is :tied_operand | :call_directly | :merge_function | :last_value
+  self is :drop_uncalled | :tied_operand | :call_directly | :keep_last_edge | :merge_function
+    | :last_value
 }
 
 fn last_value(run: History?, at: Int) -> Operand? { (try run).last_values[at] }
+
+// The first function runs without a call.
+fn is_uncalled(run: History?, function: Int) -> Bool {
+  run is some(seen) and function != 0 and not seen.last_entries.has(function)
+}
+
+fn last_side(run: History?, branch: Int) -> Bool? { (try run).last_sides[branch] }
 
 fn shortcut_to(program: Program, run: History?, function: Int) -> Shortcut? {
   splice.shortcut_to(program, try run, function)
@@ -192,7 +206,7 @@ fn one(wanted: Type) -> Operand {
 fn goal_of(program: Program, at: Int) -> Int { bytecode.target_of(program.operands_of(at)) }
 
 fn cut_edges(source: Verified, run: History?, kind: Kind, exits: [Site], edit patch: Patch) {
-  proved require kind is :keep_major_edge | :keep_minor_edge | :return_early
+  proved require kind is :keep_major_edge | :keep_minor_edge | :keep_last_edge | :return_early
   proved require every at in exits { is_site(source, run, kind, at) }
   proved require identical(patch.source, source) and patch.only_cuts_edges()
   claim identical(patch.source, source) and patch.only_cuts_edges()
@@ -202,6 +216,9 @@ fn cut_edges(source: Verified, run: History?, kind: Kind, exits: [Site], edit pa
     match kind {
       :keep_major_edge => patch.take_edge(at, major_side(source, at))
       :keep_minor_edge => patch.take_edge(at, not major_side(source, at))
+      :keep_last_edge => {
+        patch.take_edge(at, last_side(run, at) else panic("a site took a side"))
+      }
       else => patch.return_early(at)
     }
   }

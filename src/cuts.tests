@@ -203,3 +203,15 @@ test "a comparison's input can become what it was at a tie, though that wasn't i
     "{top} lt %i, %i {at_end}",
   ])
 }
+
+test "what a run didn't use can be dropped" {
+  called = "func @g -> int / ret 1"
+  idle = "func @idle -> int / ret 2"
+  start = "{head} %c: bool = eq %n, 0 /"
+  used = "^x: / %a: int = call @g / ret %a"
+  text = "{start} branch %c, ^x, ^y / {used} / ^y: / %b: int = call @idle / branch true, ^z, ^z / ^z: / ret %b / {called} / {idle}"
+  expect gives(:keep_last_edge, text, ["{start} jump ^x / {used} / {called} / {idle}"])
+  expect gives(:drop_uncalled, text, [
+    "{start} branch %c, ^x, ^y / {used} / ^y: / branch true, ^z, ^z / ^z: / ret 0 / {called}",
+  ])
+}

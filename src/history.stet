@@ -9,29 +9,31 @@ pub data Entry { depth: Size, outer: Position }
 pub data History {
   // For each instruction, the last value that it was given in any call.
   last_values: List<Operand?>,
+  // For each instruction that's a branch, the side that it last took.
+  last_sides: List<Bool?>,
   // The last call of each function that was called, by its header.
-  last_entries: Map<Int, Entry>,
+  last_entries: Map<Int, Entry> = Map(),
   // For each input of a comparison whose two were ever equal, by its index, what they last were
   // then.
-  last_ties: Map<Int, i32>,
+  last_ties: Map<Int, i32> = Map(),
 }
 
 pub fn of(source: Verified, steps: Size) -> History {
-  var last_values = List<Operand?>(), last_entries = Map<Int, Entry>(), outer: Position = 0
-  var last_ties = Map<Int, i32>()
-  last_values.grow_to(source.program.code.size, none)
+  code = source.program.code
+  var history = History { last_values: code.map(_ => none), last_sides: code.map(_ => none) }
+  var outer: Position = 0
   _ = machine.run(source, steps, event => match event {
     :prints(_) => {}
-    :gives(at, value) => last_values[at] = value
+    :gives(at, value) => history.last_values[at] = value
+    :takes(at, side) => history.last_sides[at] = side
     :calls(header, depth) => {
       if depth == 1 { outer = header }
-      last_entries[header] = Entry { depth, outer }
+      history.last_entries[header] = Entry { depth, outer }
     }
-    :ties(at, number) => {
-      instruction = source.program.code[at]
-      for index in instruction.start..instruction.end { last_ties[index] = number }
+    :ties(at, number) => for index in code[at].start..code[at].end {
+      history.last_ties[index] = number
     }
   })
 
-  History { last_values, last_entries, last_ties }
+  history
 }

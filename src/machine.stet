@@ -22,6 +22,7 @@ pub type Event =
   | prints(i32)
   | gives(Position, Operand)      // a value to a result or a parameter
   | calls(Position, depth: Size)  // a function, and then this many calls are in progress
+  | takes(Position, Bool)         // a side of a branch
   | ties(Position, i32)           // the two inputs of a comparison, which are both this
 
 // A value, and the depth of the call that gave it.
@@ -87,12 +88,12 @@ pub fn run<E>(source: Verified, steps: Size, observe: fn(Event) fails E) -> Outc
         observe(:prints(number))
       }
       :call | :jump | :branch => {
-        transfer = if op is not :branch {
-          operands
-        } else if memory.get(operands[0]) is :bool(true) {
-          operands[1..false_edges[at]]
+        transfer = if op is :branch {
+          side = memory.get(operands[0]) is :bool(true)
+          observe(:takes(u32(at), side))
+          if side { operands[1..false_edges[at]] } else { operands[false_edges[at]..] }
         } else {
-          operands[false_edges[at]..]
+          operands
         }
 
         arguments.clear()

@@ -147,13 +147,21 @@ test "an exact number that's passed down a chain doesn't keep the chain" {
   expect search.best.program.code.size <= 12
 }
 
-test "a wrong number that's passed down a chain doesn't keep the chain" {
-  var text = "func @main -> int / %m: int = mul 65536, 65536 / %x: int = div %m, 65536"
-  for index in 0..100 {
-    text.add(" / %y: int = add %x, 1 / %r: int = call @f{index}(%y) / ret 0")
-    text.add(" / func @f{index}(%x: int) -> int")
+// Each function also has a way out that isn't taken, and a caller that never runs.
+fn passing_down_a_wrong_number(length: Int, last_body: Str) -> Text {
+  var text = "func @main -> bool / %m: int = mul 65536, 65536 / %x: int = div %m, 65536"
+  for index in 0..length {
+    text.add(" / %bad: bool = lt %x, 0 / branch %bad, ^no, ^go / ^no: / ret false / ^go:")
+    text.add(" / %y: int = add %x, 1 / %r: bool = call @f{index}(%y) / ret %r")
+    text.add(" / func @idle{index} -> bool / %r: bool = call @f{index}(0) / ret %r")
+    text.add(" / func @f{index}(%x: int) -> bool")
   }
 
-  (search, ending) = reduced("{text} / print %x / ret 0", :peephole, budget: 300)
+  "{text} / {last_body}"
+}
+
+test "a wrong number that's passed down a chain doesn't keep the chain" {
+  text = passing_down_a_wrong_number(100, "print %x / ret true")
+  (search, ending) = reduced(text, :peephole, budget: 300)
   expect ending == :minimal and search.best.program.code.size == 5
 }

@@ -5,6 +5,7 @@
 import ./bytecode { Operand, Program, Type }
 import ./constants
 import ./history { History }
+import ./offset
 import ./patch { Patch }
 import ./size
 import ./splice { Shortcut }
@@ -21,6 +22,7 @@ pub table Kind    | summary: Str {
   keep_last_edge  | "for wrong code, collapse a branch to the side that it last took"
   merge_function  | "for wrong code, merge a function that has one ret into its only call"
   last_value      | "for wrong code, use the value that a result or a parameter last had"
+  add_difference  | "for wrong code, drop a step of arithmetic, and add the difference that it made"
   keep_major_edge | "collapse a branch to the side that leads to more blocks"
   return_early    | "return 0 or false in place of a jump or a branch"
   zero_result     | "drop a print, or use 0 or false for a result or a parameter"
@@ -65,6 +67,8 @@ pub spec fn is_site(source: Verified, run: History?, kind: Kind, at: Int) -> Boo
     :return_early => op is :jump | :branch
     :zero_result => has_result or op is :print
     :one_result => has_result
+    :add_difference =>
+      has_result and run is some(seen) and offset.carried_input(program, seen, at) is not none
     :drop_uncalled => op is :func and is_uncalled(run, at)
     :keep_last_edge => op is :branch and last_side(run, at) is not none
     :call_directly => op is :func and shortcut_to(program, run, at) is not none
@@ -120,6 +124,9 @@ pub fn sites(source: Verified, run: History?, kind: Kind) -> List<Site> {
       :zero_result => code[at].has_value() or code[at].op is :print
       :known_result => known[at] is not none
       :one_result => code[at].has_value()
+      :add_difference => code[at].has_value()
+        and run is some(seen)
+        and offset.carried_input(program, seen, at) is not none
       :drop_uncalled => code[at].op is :func and is_uncalled(run, at)
       :keep_last_edge => code[at].op is :branch and last_side(run, at) is not none
       :call_directly => code[at].op is :func and shortcut_to(program, run, at) is not none
@@ -148,6 +155,9 @@ pub fn apply(source: Verified, run: History?, kind: Kind, chosen: [Site]) -> Pro
   if kind.is_on_operands() { return simplify_operands(program, run, kind, chosen) }
   if kind is :merge_function { return splice.merge_calls(source, chosen) }
   if kind is :call_directly { return call_deepest(source, run, chosen) }
+  if kind is :add_difference {
+    return offset.skip_steps(source, run else panic("a site needs a run"), chosen)
+  }
 
   var patch = Patch.new(source)
   match kind {
@@ -160,8 +170,8 @@ pub fn apply(source: Verified, run: History?, kind: Kind, chosen: [Site]) -> Pro
     }
     :merge_block => merge_blocks(source, run, chosen, edit patch)
     :bypass_block => bypass_blocks(program, chosen, edit patch)
-    :merge_function | :call_directly | :tied_operand | :zero_operand | :one_operand
-      | :halve_operand => panic("these need no patch")
+    :merge_function | :call_directly | :add_difference | :tied_operand | :zero_operand
+      | :one_operand | :halve_operand => panic("these need no patch")
   }
 
   prove kind is :keep_major_edge | :keep_minor_edge | :keep_last_edge | :return_early | :merge_block
@@ -174,8 +184,8 @@ pub fn Kind.is_on_operands(self) -> Bool {
 }
 
 pub fn Kind.is_for_wrong_code(self) -> Bool {
-  self is :drop_uncalled | :tied_operand | :call_directly | :keep_last_edge | :merge_function
-    | :last_value
+  self is :drop_uncalled | :tied_operand | :call_directly | :keep_last_edge | :add_difference
+    | :merge_function | :last_value
 }
 
 fn last_value(run: History?, at: Int) -> Operand? { (try run).last_values[at] }

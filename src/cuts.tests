@@ -215,3 +215,17 @@ test "what a run didn't use can be dropped" {
     "{start} branch %c, ^x, ^y / {used} / ^y: / branch true, ^z, ^z / ^z: / ret 0 / {called}",
   ])
 }
+
+test "a step of arithmetic can be dropped for the difference that it made" {
+  start = "{head} %a: int = add %n, 5 /"
+  text = "{start} %b: int = mul 3, %a / %c: int = xor %b, 1 / print %b / ret %c"
+  expect gives(:add_difference, text, [
+    "{head} %b: int = add %n, 15 / %c: int = xor %b, 1 / print %b / ret %c",
+    "{start} %c: int = add %a, 9 / print 15 / ret %c",
+    "{start} %b: int = mul 3, %a / print %b / ret 14",
+  ])
+
+  source = samples.verified(text)
+  expect apply(source, history.of(source, 500), :add_difference, [2, 3])
+    == samples.program("{head} %c: int = add %n, 14 / print 15 / ret %c")
+}

@@ -165,3 +165,9 @@ test "a wrong number that's passed down a chain doesn't keep the chain" {
   (search, ending) = reduced(text, :peephole, budget: 300)
   expect ending == :minimal and search.best.program.code.size == 5
 }
+
+test "a wrong number that's compared with the exact one doesn't keep its chain" {
+  text = passing_down_a_wrong_number(100, "%same: bool = eq %x, 100 / ret %same")
+  (search, ending) = reduced(text, :peephole, budget: 300)
+  expect ending == :minimal and search.best.program.code.size <= 6
+}

@@ -317,6 +317,14 @@ test "reduce shrinks wrong code" with scenarios {
   })
 }
 
+// If any candidate that keeps this loop were run, the test wouldn't end.
+test "no program is run to shrink a crash" with scenarios {
+  with_tool(() => {
+    input = "func @spin() -> int\n%a: int = add 1, 1\njump ^x\n^x:\njump ^x\n{folds_to_zero}"
+    expect run_command("reduce - -p fold --steps 1000000000000000", input).stdout == tiny_division
+  })
+}
+
 // Many of this program's candidates loop for ever, both before the pass and after it.
 test "an example of wrong code returns within the same steps" with scenarios {
   with_tool(() => {

@@ -1,5 +1,8 @@
+import random
 import ./chains
 import ./generator
+import ./plain_machine
+import ./runnable
 import ./samples
 
 const max_steps = 1000
@@ -14,10 +17,24 @@ fn can_shrink(source: Verified, pass: Pass) -> Bool {
   }))
 }
 
-// Follows a whole search from outside, and checks each of its rules.
 test "a search keeps its rules" (pass: Pass, seed: u64, small_budget: u8?) {
   set_time_limit(120s)
-  input = generator.generate(seed, 8, 3)
+  follow_search(generator.generate(seed, 8, 3), pass, small_budget)
+}
+
+test "a search for wrong code keeps them too" (seed: u64, small_budget: u8?) {
+  set_time_limit(120s)
+  var rng = random.new(seed)
+  loop {
+    input = runnable.generate(rng.next(), 4, 5)
+    if Pass.peephole.error_on(input, max_steps) is none { continue }
+    follow_search(input, :peephole, small_budget)
+    return
+  }
+}
+
+// Follows a whole search from outside, and checks each of its rules.
+fn follow_search(input: Verified, pass: Pass, small_budget: u8?) {
   budget = small_budget.map(small => Int(small)) else 100_000
   var search = Search.start(input, pass, budget, max_steps) catch _ {
     expect pass.error_on(input, max_steps) is none
@@ -36,6 +53,10 @@ test "a search keeps its rules" (pass: Pass, seed: u64, small_budget: u8?) {
 
   expect search.best.program == best
   expect pass.error_on(search.best, max_steps) == pass.error_on(input, max_steps)
+  if search.error is :wrong_code(_) {
+    expect plain_machine.run(best, max_steps).outcome is :returns(_)
+  }
+
   expect search.tests == tested.size <= budget
   match ending {
     :minimal => expect not can_shrink(search.best, pass)

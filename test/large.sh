@@ -1,6 +1,6 @@
 #!/bin/sh
 # Reduces programs of about a million instructions. In the first three, just one place makes the
-# pass fail.
+# pass fail. It ends with two cases of wrong code, whose examples have to return.
 set -eu
 
 # Usage: shrinks FILE PASS INSTRUCTIONS. The result has to be minimal, within 1,000 tests.
@@ -49,3 +49,27 @@ shrinks long fold 4
 
 "$PROGRAM" generate --functions 30000 --binary -o random
 for pass in fold cse dce inliner; do shrinks random "$pass" 14; done
+
+"$PROGRAM" generate --runnable --functions 30000 --binary -o runnable
+shrinks runnable peephole 20
+"$PROGRAM" exec tiny > /dev/null
+
+# One exact number is passed down through 1,000 functions, which are listed in no order.
+awk 'BEGIN {
+  print "func @main() -> int\n%r: int = call @f0(7)\nprint %r\nret 0"
+  number = 7
+  for (i = 0; i < 1000; i++) number = (number * 31 + i) % 65536
+  for (place = 0; place <= 1000; place++) {
+    i = place * 389 % 1001
+    printf "func @f%d(%%x: int) -> int\n", i
+    if (i == 1000) {
+      printf "%%a: bool = lt %%x, %d\n%%b: bool = not %%a\n", number
+      print "%r: int = select %b, 1, 2\nret %r"
+    } else {
+      printf "%%a: int = mul %%x, 31\n%%b: int = add %%a, %d\n%%c: int = and %%b, 65535\n", i
+      printf "%%r: int = call @f%d(%%c)\nret %%r\n", i + 1
+    }
+  }
+}' > chain
+shrinks chain peephole 12
+"$PROGRAM" exec tiny > /dev/null

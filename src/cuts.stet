@@ -67,8 +67,7 @@ pub spec fn is_site(source: Verified, run: History?, kind: Kind, at: Int) -> Boo
     :return_early => op is :jump | :branch
     :zero_result => has_result or op is :print
     :one_result => has_result
-    :add_difference =>
-      has_result and run is some(seen) and offset.carried_input(program, seen, at) is not none
+    :add_difference => has_result and is_step(program, run, at)
     :drop_uncalled => op is :func and is_uncalled(run, at)
     :keep_last_edge => op is :branch and last_side(run, at) is not none
     :call_directly => op is :func and shortcut_to(program, run, at) is not none
@@ -124,9 +123,7 @@ pub fn sites(source: Verified, run: History?, kind: Kind) -> List<Site> {
       :zero_result => code[at].has_value() or code[at].op is :print
       :known_result => known[at] is not none
       :one_result => code[at].has_value()
-      :add_difference => code[at].has_value()
-        and run is some(seen)
-        and offset.carried_input(program, seen, at) is not none
+      :add_difference => code[at].has_value() and is_step(program, run, at)
       :drop_uncalled => code[at].op is :func and is_uncalled(run, at)
       :keep_last_edge => code[at].op is :branch and last_side(run, at) is not none
       :call_directly => code[at].op is :func and shortcut_to(program, run, at) is not none
@@ -197,6 +194,10 @@ fn is_uncalled(run: History?, function: Int) -> Bool {
 
 fn last_side(run: History?, branch: Int) -> Bool? { (try run).last_sides[branch] }
 
+fn is_step(program: Program, run: History?, at: Int) -> Bool {
+  run is some(seen) and offset.carried_input(program, seen, at) is not none
+}
+
 fn shortcut_to(program: Program, run: History?, function: Int) -> Shortcut? {
   splice.shortcut_to(program, try run, function)
 }
@@ -226,9 +227,7 @@ fn cut_edges(source: Verified, run: History?, kind: Kind, exits: [Site], edit pa
     match kind {
       :keep_major_edge => patch.take_edge(at, major_side(source, at))
       :keep_minor_edge => patch.take_edge(at, not major_side(source, at))
-      :keep_last_edge => {
-        patch.take_edge(at, last_side(run, at) else panic("a site took a side"))
-      }
+      :keep_last_edge => patch.take_edge(at, last_side(run, at) else panic("a site took a side"))
       else => patch.return_early(at)
     }
   }

@@ -193,8 +193,10 @@ fn reduce(file: cli.FileOrDash, options: Reduce) -> u8 {
 
   // An example of wrong code returns, within the user's steps.
   claim before save(example, _, _) {
-    options.pass.error_on(example, options.steps) is not some(:wrong_code(_))
-      or wrong_code.behavior_of(example, options.steps).outcome is :returns(_)
+    any load(_) returned original {
+      options.pass.error_on(original, options.steps) is not some(:wrong_code(_))
+        or wrong_code.behavior_of(example, options.steps).outcome is :returns(_)
+    }
   }
 
   // It's what the search ended with, and so is minimal if the search said so.

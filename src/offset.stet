@@ -9,8 +9,11 @@ import ./verifier { Verified }
 // If the instruction gave an int, and took one that isn't a constant, returns the first of those.
 pub fn carried_input(program: Program, run: History, at: Int) -> Operand? {
   if run.last_values[at] is not some(:int(_)) { return none }
-  program.operands_of(at)
-    .first_where(input => input is :value(used) and program.code[used].yields is :int)
+  for input in program.operands_of(at) {
+    if input is :value(used) and program.code[used].yields is :int { return input }
+  }
+
+  none
 }
 
 // Drops each step, which has a carried input. An int that was worked out from one becomes that
@@ -20,13 +23,18 @@ pub fn skip_steps(source: Verified, run: History, steps: [Position]) -> Program 
 
   program = source.program
   var patch = Patch.new(source), is_dropped = List.filled(program.code.size, false)
-  for at in steps {
+  for done, at in steps {
+    invariant is_dropped.size == program.code.size
+    invariant done == 0 or (steps[0] < is_dropped.size and is_dropped[steps[0]])
+
     patch.replace(at, carried_input(program, run, at) else panic("a step has such an input"))
     is_dropped[at] = true
   }
 
   var out = Program.new(), positions = List.filled(program.code.size, u32(0))
   for at, instruction in program.code {
+    invariant out.code.size <= at - Int(steps.size > 0 and steps[0] < at)
+
     if is_dropped[at] { continue }
     if carried_input(program, run, at) is some(:value(input)) and is_dropped[input] {
       :value(earlier) = patch.resolve(:value(input)) else panic("a carried input is a value")

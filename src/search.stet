@@ -45,7 +45,7 @@ pub type Search {
   claim @pass.error_on(@best, @steps) == @error
   claim (@steps is not none) == (@error is :wrong_code(_))
   claim @best_size == size.of(@best.program)
-  claim @run == history_of(@best, @steps)
+  claim identical(@run, history_of(@best, @steps))
   claim @tests <= @budget
 
   // A digest is only remembered for a program that doesn't fail with the error.
@@ -54,6 +54,11 @@ pub type Search {
       and digest_of(witness) == digest
       and is_without(@error, @pass, @steps, witness)
   }
+
+// No candidate has been accepted since then.
+spec fn Search.stays_at(self, earlier: Search) -> Bool {
+  identical(@best, earlier.best) and identical(@run, earlier.run)
+}
 
 // The search has the same job as before, its program is the same or smaller, and it has forgotten
 // nothing.
@@ -123,6 +128,38 @@ spec fn Search.rules_out_each(self, kind: Kind) -> Bool {
   }
 }
 
+proof fn Search.still_rules_out(self, earlier: Search, kind: Kind) {
+  require @stays_at(earlier) and @follows(earlier)
+  claim every site: Site {
+    if earlier.rules_out(kind, [site]) { @rules_out(kind, [site]) }
+  }
+}
+
+proof fn Search.rejected_is_dead_end(self, candidate: Program) {
+  require @rejected.has(digest_of(candidate))
+  claim @is_dead_end(candidate)
+}
+
+proof fn Search.ruling_out_is_enough(self) {
+  require every kind: Kind { @rules_out_each(kind) }
+  claim @is_minimal()
+
+  prove every kind: Kind {
+    every site: Site {
+      if cuts.is_site(@best, @run, kind, site) {
+        cuts.apply(@best, @run, kind, [site]) returns _
+          and @is_dead_end(cuts.apply(@best, @run, kind, [site]))
+      }
+    }
+  } by {
+    if cuts.is_site(@best, @run, kind, site) {
+      prove @rules_out_each(kind)
+      prove @rules_out(kind, [site])
+      @rejected_is_dead_end(cuts.apply(@best, @run, kind, [site]))
+    }
+  }
+}
+
 type OutOfBudget {}
 
 // The pass doesn't fail on the input, and this is how a run of the input ends.
@@ -170,6 +207,7 @@ pub fn Search.reduce(edit self, observe: fn(Trial)) -> Ending {
     return :out_of_budget
   }
 
+  proof @ruling_out_is_enough()
   :minimal
 }
 
@@ -236,7 +274,7 @@ fn Search.sweep(edit self, kind: Kind, parts: Int?, observe: fn(Trial)) -> Bool 
   claim Pass.error_on.calls.size == @tests - old @tests
   claim if fails { @tests == @budget }
   claim if succeeds and not result {
-    identical(@best, old @best) and (parts is not none or @rules_out_each(kind))
+    @stays_at(old self) and (parts is not none or @rules_out_each(kind))
   }
 
   var sites = cuts.sites(@best, @run, kind), has_shrunk = false
@@ -246,16 +284,19 @@ fn Search.sweep(edit self, kind: Kind, parts: Int?, observe: fn(Trial)) -> Bool 
   while end > 0 {
     invariant @follows(old self) and @has_noted_tests()
     invariant end <= sites.size and every site in sites { cuts.is_site(@best, @run, kind, site) }
-    invariant has_shrunk or (identical(@best, old @best) and sites == first_sites)
+    invariant has_shrunk or (@stays_at(old self) and sites == first_sites)
     invariant has_shrunk
       or parts is not none
       or every at in end..sites.size { @rules_out(kind, [sites[at]]) }
 
     start = max(end - width, 0)
     prove parts is not none or sites[start..end] == [sites[start]]
+    spec earlier = self
     if @attempt(kind, sites[start..end], observe) {
       sites = cuts.sites(@best, @run, kind)
       has_shrunk = true
+    } else {
+      proof @still_rules_out(earlier, kind)
     }
 
     end = min(start, sites.size)
@@ -273,7 +314,7 @@ fn Search.attempt(edit self, kind: Kind, sites: [Site], observe: fn(Trial)) -> B
   claim Pass.error_on.calls.size == @tests - old @tests
   claim if fails { @tests == @budget }
   claim if succeeds and result { @best_size.is_below(old @best_size) }
-  claim if succeeds and not result { identical(@best, old @best) and @rules_out(kind, sites) }
+  claim if succeeds and not result { @stays_at(old self) and @rules_out(kind, sites) }
 
   program = cuts.apply(@best, @run, kind, sites)
   digest = digest_of(program)

@@ -23,12 +23,15 @@ pub fn shortcut_to(program: Program, run: History, function: Int) -> Shortcut? {
 
 // Drops the outer function. Those between are left for other cuts.
 pub fn take_shortcut(source: Verified, shortcut: Shortcut) -> Program {
+  require source.block_at(shortcut.outer).function == shortcut.outer
   claim result.code.size < source.program.code.size
 
   program = source.program
   outer = shortcut.outer
   var out = Program.new(), positions = List.filled(program.code.size, u32(0))
   for at, instruction in program.code {
+    invariant out.code.size <= at - Int(outer < at)
+
     if source.block_at(at).function == outer { continue }
     is_redirected = instruction.op is :call and callee_of(program, at) == outer
     operands = if is_redirected { shortcut.call[..] } else { program.operands_of(at) }
@@ -70,7 +73,9 @@ pub fn merge_calls(source: Verified, calls: [Position]) -> Program {
   code = program.code
   var patch = Patch.new(source), is_due = List.filled(code.size, true)
   var is_merged = List.filled(code.size, false)
-  for call in calls {
+  for done, call in calls {
+    invariant is_due.size == code.size and is_due.count(due => due) <= code.size - Int(done > 0)
+
     operands = program.operands_of(call)
     callee = bytecode.target_of(operands)
     for index in 1..operands.size { patch.replace(callee + index, operands[index]) }
@@ -88,7 +93,11 @@ pub fn merge_calls(source: Verified, calls: [Position]) -> Program {
 
   var out = Program.new(), positions = List.filled(code.size, u32(0))
   while pending.pop() is some(span) {
+    invariant out.code.size + is_due.count(due => due) <= code.size - Int(calls.size > 0)
+
     for at in span.start..span.end {
+      invariant out.code.size + is_due.count(due => due) <= code.size - Int(calls.size > 0)
+
       if replace(edit is_due[at], false) {
         positions[at] = out.add(code[at].op, code[at].yields)
         for operand in program.operands_of(at) { out.add_operand(patch.resolve(operand)) }

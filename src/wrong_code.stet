@@ -14,6 +14,8 @@ pub table Symptom   | message: Str {
 pub data Behavior { outcome: Outcome, printed: [u8; 32] }
 
 pub fn behavior_of(source: Verified, steps: Size) -> Behavior {
+  claim terminates
+
   var hash = Sha256.new()
   outcome = machine.run(source, steps, event => {
     if event is :prints(number) { hash.add(u32.wrap(number).le_bytes()) }

@@ -24,7 +24,6 @@ pub fn skip_steps(source: Verified, run: History, steps: [Position]) -> Program 
   program = source.program
   var patch = Patch.new(source), is_dropped = List.filled(program.code.size, false)
   for done, at in steps {
-    invariant is_dropped.size == program.code.size
     invariant done == 0 or (steps[0] < is_dropped.size and is_dropped[steps[0]])
 
     patch.replace(at, carried_input(program, run, at) else panic("a step has such an input"))

@@ -96,8 +96,6 @@ pub fn merge_calls(source: Verified, calls: [Position]) -> Program {
     invariant out.code.size + is_due.count(due => due) <= code.size - Int(calls.size > 0)
 
     for at in span.start..span.end {
-      invariant out.code.size + is_due.count(due => due) <= code.size - Int(calls.size > 0)
-
       if replace(edit is_due[at], false) {
         positions[at] = out.add(code[at].op, code[at].yields)
         for operand in program.operands_of(at) { out.add_operand(patch.resolve(operand)) }

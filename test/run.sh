@@ -2,7 +2,9 @@
 # Runs the built program, $PROGRAM, on real files and pipes. It starts in an empty folder.
 set -eu
 
+# A seed has to give the same program in every version.
 "$PROGRAM" generate --functions 200 -o big
+[ "$(cksum < big)" = '2703619510 119276' ]
 "$PROGRAM" convert big --binary | "$PROGRAM" convert - | diff big -
 
 # Reducing this minimal example again changes nothing.

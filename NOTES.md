@@ -2,6 +2,7 @@
 
 ## Open questions
 - The ticket says that recursion has no limit but the steps, and that no program may crash whittle. A deep run needs memory in proportion to its steps, which is no trouble at the default. With `--steps` in the billions, an endless recursion can use up the machine's memory first. Should that have a limit of its own?
+- The ticket's chain of 1,000 functions shrinks if the exact number is right until it reaches the fault, and also if it's already wrong and is compared with the right one at the end. It can stay large in two cases: if that wrong number goes through a loop in each function, or if the failure needs the wrong run's own exact number, as when that comes to a divisor of 0 after multiplications. The cuts only see the run before the pass. Should they see the one after it too?
 
 ## Rules that must always hold
 1. The pass is never given a program that isn't well formed.
@@ -23,6 +24,8 @@
 - A step is counted before its instruction runs, so a `div` by zero that's one step past the limit runs out of steps. `--steps 0` is allowed.
 - While a crash or bad output is shrunk, no candidate is run. So `-v` says "no failure" of one that has wrong code.
 - The value that a result or a parameter last had is the last that it was given, in any call, in the run of the program before the pass. One that was never given any has none. That run isn't a test.
+- Of several sites for `call_directly` in one test, only the one whose last call was deepest is cut.
+- `generate --runnable` needs `--blocks` of at least 3 for a loop and 5 for another branch, and two functions for a call.
 - `peephole` only matches a constant that's written as the second input, so it leaves `mul 2, X` alone.
 - The first run of the pass, on the input, isn't charged to the budget. Nor is a candidate that was rejected before.
 - If a pass's output has several defects, its error is the first that the verifier finds.

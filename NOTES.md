@@ -1,8 +1,7 @@
 # Notes
 
 ## Open questions
-- The ticket says that recursion has no limit but the steps, and that no program may crash whittle. A deep run needs memory in proportion to its steps, which is no trouble at the default. With `--steps` in the billions, an endless recursion can use up the machine's memory first. Should that have a limit of its own?
-- The ticket's chain of 1,000 functions shrinks if the exact number is right until it reaches the fault, and also if it's already wrong and is compared with the right one at the end. It can stay large in two cases: if that wrong number goes through a loop in each function, or if the failure needs the wrong run's own exact number, as when that comes to a divisor of 0 after multiplications. The cuts only see the run before the pass. Should they see the one after it too?
+- `--keep` replaces a file that has a candidate's name, but rule 6 says that the input is never changed. They clash in `reduce kept/52.w --keep kept`, if another candidate of 52 instructions is accepted. Rule 6 wins: that save fails, so the search stops with 2. Should it skip that save and go on?
 
 ## Rules that must always hold
 1. The pass is never given a program that isn't well formed.
@@ -13,14 +12,19 @@
 6. The file that I name or redirect as the input is never changed, and a program means the same after it's written and read back.
 7. An example of wrong code returns when I `exec` it with the same steps. Shrinking never trades my bug for a program that itself divides by zero or doesn't end.
 8. With its faults turned off, no pass is ever accused of wrong code.
-9. No program, however it loops or recurses, crashes or hangs whittle.
+9. No program, however it loops or recurses, crashes or hangs whittle. But recursion has no limit of its own, so with `--steps` in the billions it can use up the memory.
 10. Looking for wrong code costs a crash or bad output nothing: they shrink to the same examples as they would without it, in the same tests, and no slower.
+11. Each file that a search keeps is whole, and fails with the same error as my program, even if whittle is killed.
+12. A search that finishes gives the same example, in the same tests, with or without `--keep`.
 
 ## Other rules
 - "Smaller" is fewer instructions, then fewer operands, then fewer operands that aren't constants, and then shorter constants.
 - Two errors are the same if their messages are. No message has a position or a name in it, since every cut changes those.
 - No cut shortens two matching chains at once.
-- `-o` may replace a file.
+- The cuts only see the run before the pass. So a chain of calls whose number is already wrong as it goes down can stay large in two cases: if that number goes through a loop in each function, or if the failure needs the wrong run's own exact number, as when that comes to a divisor of 0 after multiplications.
+- `-o` may replace a file, even one that `--keep` has just saved.
+- The `--keep` folder is made before `-o` is tried and the input is read. So `-o` may be inside it, and it's left there even if there's no search.
+- A kill during a save may leave a hidden, unfinished file in that folder. It never has a kept file's name.
 - A step is counted before its instruction runs, so a `div` by zero that's one step past the limit runs out of steps. `--steps 0` is allowed.
 - While a crash or bad output is shrunk, no candidate is run. So `-v` says "no failure" of one that has wrong code.
 - The value that a result or a parameter last had is the last that it was given, in any call, in the run of the program before the pass. One that was never given any has none. That run isn't a test.
@@ -38,4 +42,4 @@
 - If `--help` can't be printed, the exit code is 101. If the reader of standard output has gone, as after `| head`, it's 141.
 - An input file has to be under 4 GiB, since positions have 32 bits.
 - The same input, pass, budget and steps always give the same example.
-- Nothing is written if a run is interrupted, and rejected candidates aren't remembered from one run to the next.
+- A run that's interrupted leaves only what `--keep` has saved, and rejected candidates aren't remembered from one run to the next.

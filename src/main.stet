@@ -308,7 +308,7 @@ fn exec(file: cli.FileOrDash, options: Exec) -> u8 {
 }
 
 fn list_passes() -> u8 {
-  io.with_stdout(add => for pass in Pass.all { add("{pass.name.pad_end(7)} {pass.summary}\n") })
+  io.with_stdout(add => for pass in Pass.all { add("{pass.name.pad_end(8)} {pass.summary}\n") })
   0
 }
 

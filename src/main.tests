@@ -85,9 +85,19 @@ test "run says whether a pass fails" with scenarios {
     expect run_command("run - --pass fold", input: folds_to_zero)
       == CommandResult { exit_code: 1, stdout: "fold: crash: division by zero\n" }
     expect run_command("run tour --pass polish").exit_code == 2
-    expect run_command("passes").stdout.starts_with("fold    works out")
-    expect run_command("passes").stdout.contains("\npeephole rewrites")
   })
+}
+
+test "passes starts every summary in column 10" with scenarios {
+  listing = """
+    fold     works out instructions whose inputs are constants
+    cse      reuses a value in place of working it out again
+    dce      removes the values and parameters that nothing needs
+    inliner  replaces the calls of short functions with their bodies
+    peephole rewrites three patterns of arithmetic to simpler ones
+
+    """
+  with_tool(() => expect run_command("passes") == CommandResult { stdout: listing })
 }
 
 const tiny_division = "func @f0() -> int\n  %0: int = sub 0, 0\n  %1: int = div 0, %0\n  ret 0\n"

@@ -188,14 +188,16 @@ pub fn Search.start(take input: Verified, pass: Pass, budget: Size, steps: Size)
   Search { pass, budget, error, steps: needed_steps, best: input, best_size, run }
 }
 
-// Shrinks `best` as far as it can, and tells `observe` of each test.
-pub fn Search.reduce(edit self, observe: fn(Trial)) -> Ending {
-  claim @follows(old self) and @has_noted_tests()
+// Shrinks `best` as far as it can, and tells `observe` of each test before it makes the next. It
+// stops if that fails.
+pub fn Search.reduce<E>(edit self, observe: fn(Trial) fails E) -> Ending fails E {
+  claim @follows(old self)
+  claim if succeeds { @has_noted_tests() }
   claim before Pass.error_on(_, candidate, _) { is_new(candidate.program, old self) }
   claim not size.of((old self).best.program).is_below(size.of(@best.program))
   claim Pass.error_on.calls.size == @tests - old @tests
-  claim if result is :out_of_budget { @tests == @budget }
-  claim if result is :minimal { @is_minimal() }
+  claim if succeeds and result is :out_of_budget { @tests == @budget }
+  claim if succeeds and result is :minimal { @is_minimal() }
 
   {
     // A cut of an operand removes nothing, so it waits until the program is small and tests are
@@ -203,7 +205,7 @@ pub fn Search.reduce(edit self, observe: fn(Trial)) -> Ending {
     @cut_in_batches(Kind.all.filter(kind => not waits(kind)), observe)
     @cut_in_batches(Kind.all.filter(waits), observe)
     @cut_singly(observe)
-  } catch _ {
+  } catch OutOfBudget(_) {
     return :out_of_budget
   }
 
@@ -216,11 +218,13 @@ fn waits(kind: Kind) -> Bool { kind.is_on_operands() and not kind.is_for_wrong_c
 // Cuts each kind's sites all at once, then in halves, then in quarters and so on. A kind is
 // repeated for as long as it removes an eighth of the program, so a failure in one place is found
 // by bisection.
-fn Search.cut_in_batches(edit self, kinds: [Kind], observe: fn(Trial)) fails OutOfBudget {
-  claim @follows(old self) and @has_noted_tests()
+fn Search.cut_in_batches<E>(edit self, kinds: [Kind], observe: fn(Trial) fails E)
+    fails OutOfBudget | E {
+  claim @follows(old self)
+  claim if succeeds or fails OutOfBudget { @has_noted_tests() }
   claim before Pass.error_on(_, candidate, _) { is_new(candidate.program, old self) }
   claim Pass.error_on.calls.size == @tests - old @tests
-  claim if fails { @tests == @budget }
+  claim if fails OutOfBudget { @tests == @budget }
 
   var parts = 1
   while kinds.any(kind => cuts.sites(@best, @run, kind).size > parts) {
@@ -241,11 +245,12 @@ fn Search.cut_in_batches(edit self, kinds: [Kind], observe: fn(Trial)) fails Out
 }
 
 // One cut can make way for another, so this goes on until a whole round has changed nothing.
-fn Search.cut_singly(edit self, observe: fn(Trial)) fails OutOfBudget {
-  claim @follows(old self) and @has_noted_tests()
+fn Search.cut_singly<E>(edit self, observe: fn(Trial) fails E) fails OutOfBudget | E {
+  claim @follows(old self)
+  claim if succeeds or fails OutOfBudget { @has_noted_tests() }
   claim before Pass.error_on(_, candidate, _) { is_new(candidate.program, old self) }
   claim Pass.error_on.calls.size == @tests - old @tests
-  claim if fails { @tests == @budget }
+  claim if fails OutOfBudget { @tests == @budget }
   claim if succeeds {
     every kind: Kind { @rules_out_each(kind) }
   }
@@ -267,12 +272,14 @@ fn Search.cut_singly(edit self, observe: fn(Trial)) fails OutOfBudget {
 // Splits a kind's sites into this many batches, or with none into single sites, and tries each.
 // It goes backward, so that a cut seldom moves the sites that are still to come. Returns whether
 // any was accepted.
-fn Search.sweep(edit self, kind: Kind, parts: Int?, observe: fn(Trial)) -> Bool fails OutOfBudget {
+fn Search.sweep<E>(edit self, kind: Kind, parts: Int?, observe: fn(Trial) fails E) -> Bool
+    fails OutOfBudget | E {
   proved require (parts else 1) > 0
-  claim @follows(old self) and @has_noted_tests()
+  claim @follows(old self)
+  claim if succeeds or fails OutOfBudget { @has_noted_tests() }
   claim before Pass.error_on(_, candidate, _) { is_new(candidate.program, old self) }
   claim Pass.error_on.calls.size == @tests - old @tests
-  claim if fails { @tests == @budget }
+  claim if fails OutOfBudget { @tests == @budget }
   claim if succeeds and not result {
     @stays_at(old self) and (parts is not none or @rules_out_each(kind))
   }
@@ -306,13 +313,14 @@ fn Search.sweep(edit self, kind: Kind, parts: Int?, observe: fn(Trial)) -> Bool 
 }
 
 // Returns whether the cut was accepted.
-fn Search.attempt(edit self, kind: Kind, sites: [Site], observe: fn(Trial)) -> Bool
-    fails OutOfBudget {
+fn Search.attempt<E>(edit self, kind: Kind, sites: [Site], observe: fn(Trial) fails E) -> Bool
+    fails OutOfBudget | E {
   proved require cuts.are_sites(@best, @run, kind, sites)
-  claim @follows(old self) and @has_noted_tests()
+  claim @follows(old self)
+  claim if succeeds or fails OutOfBudget { @has_noted_tests() }
   claim before Pass.error_on(_, candidate, _) { is_new(candidate.program, old self) }
   claim Pass.error_on.calls.size == @tests - old @tests
-  claim if fails { @tests == @budget }
+  claim if fails OutOfBudget { @tests == @budget }
   claim if succeeds and result { @best_size.is_below(old @best_size) }
   claim if succeeds and not result { @stays_at(old self) and @rules_out(kind, sites) }
 

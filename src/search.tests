@@ -91,6 +91,15 @@ test "a budget that's just enough doesn't run out" {
   expect reduced(two_faults, :fold, 0).0.best.program == samples.program(two_faults)
 }
 
+data Stop {}
+
+test "a search stops at the test whose observer fails" {
+  last = each(1..=12)
+  var search = Search.start(samples.verified(two_faults), :fold, budget: 1000, max_steps)
+  expect search.reduce(trial => if trial.number == last { fail Stop {} }) fails Stop {}
+  expect search.tests == last
+}
+
 test "a long sum that has to come to zero is shortened" {
   var text = "func @f -> int / %v0: int = copy -300"
   for step in 1..=300 { text.add(" / %v{step}: int = add %v{step - 1}, 1") }

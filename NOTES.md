@@ -24,6 +24,7 @@
 - The cuts only see the run before the pass. So a chain of calls whose number is already wrong as it goes down can stay large in two cases: if that number goes through a loop in each function, or if the failure needs the wrong run's own exact number, as when that comes to a divisor of 0 after multiplications.
 - `-o` may replace a file, even one that `--keep` has just saved.
 - The `--keep` folder is made before `-o` is tried and the input is read. So `-o` may be inside it, and it's left there even if there's no search.
+- A save fails if a symbolic link, a folder or a pipe has the candidate's name. No link inside the `--keep` folder is followed out of it, so an input or an `-o` that's behind one is refused before any test.
 - A kill during a save may leave a hidden, unfinished file in that folder. It never has a kept file's name.
 - A step is counted before its instruction runs, so a `div` by zero that's one step past the limit runs out of steps. `--steps 0` is allowed.
 - While a crash or bad output is shrunk, no candidate is run. So `-v` says "no failure" of one that has wrong code.

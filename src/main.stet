@@ -1,5 +1,6 @@
 // The command line. Only this module reads or writes anything.
 import cli
+import file_changes
 import io
 import system
 import ./assembly
@@ -33,6 +34,7 @@ data Reduce {
   budget: Size = 10_000,        // test at most N candidates
   steps: Size = default_steps,  // allow each run of a program N steps
   out: cli.File?,               // write to this file, and not to standard output
+  keep: cli.File?,              // save each accepted candidate in this folder
   binary: Bool,                 // write binary, and not text
   verbose: Bool,                // report each test
 }
@@ -63,7 +65,7 @@ data Generate {
 Whittle is cli.Cli { command as "COMMAND" }
 
 Reduce is cli.Cli {
-  pass as "-p --pass", out as "-o --out FILE", verbose as "-v --verbose"
+  pass as "-p --pass", out as "-o --out FILE", keep as "--keep FOLDER", verbose as "-v --verbose"
 }
 
 Run is cli.Cli { pass as "-p --pass" }
@@ -85,9 +87,9 @@ const out_of_budget_code: u8 = 3
 // No command reads a file that it would go on to print to.
 claim before load(file) { refuse_overwriting(file: file) returned _ }
 
-// Only `save` writes a file, and only to an output that was compared with the input. `try_output`
-// starts to, but never finishes.
-claim never uses files except [files.read, save, try_output]
+// Only `save` and `keep` write a file, and only one that was compared with the input. `try_output`
+// and `prepare_folder` start to, but never finish.
+claim never uses files except [files.read, save, keep, try_output, prepare_folder]
 
 claim before save(_, out, _) {
   every load(file) returned _ { refuse_overwriting(file, out) returned _ }
@@ -126,13 +128,17 @@ fn load_text(name: Str, contents: [u8]) -> Verified {
   }
 }
 
+fn contents_of(verified: Verified, is_binary: Bool) -> List<u8> {
+  program = verified.program
+  if is_binary { binary.encode(program) } else { assembly.print(program).into_bytes() }
+}
+
 fn save(verified: Verified, out: cli.File?, is_binary: Bool) {
   claim never uses files except [io.save_or_print]
   claim before io.save_or_print(path, _) { identical(path, out?.path()) }
   claim if succeeds { io.save_or_print returned _ }
 
-  program = verified.program
-  bytes = if is_binary { binary.encode(program) } else { assembly.print(program).into_bytes() }
+  bytes = contents_of(verified, is_binary)
   io.save_or_print(out?.path(), add => add(bytes))
 }
 
@@ -177,6 +183,24 @@ fn refuse_overwriting(file: cli.FileOrDash, out: cli.File?) {
   if (is_file or are_both_named) and io.is_same_file(input, output) {
     fail Trouble { message: "the output would overwrite the input" }
   }
+}
+
+// Makes the folder, and fails if it can't be written to. The trial is of a file with no name, so
+// that it doesn't depend on what's there.
+fn prepare_folder(folder: Path) {
+  io.make_folders(folder)
+  file_changes.create_unnamed(folder).add([0])
+}
+
+// The input may itself be a kept file, and then it mustn't be replaced.
+fn keep(candidate: Verified, folder: Path, is_binary: Bool, input: cli.FileOrDash) {
+  name = "{candidate.program.code.size}.{if is_binary { "wb" } else { "w" }}"
+  path: Path = "{folder}/{name}"
+  if io.is_same_file(input_of(input), path) {
+    fail Trouble { message: "keeping {name} would overwrite the input, so --keep another folder" }
+  }
+
+  io.save(path, contents_of(candidate, is_binary))
 }
 
 fn reduce(file: cli.FileOrDash, options: Reduce) -> u8 {
@@ -234,6 +258,13 @@ fn reduce(file: cli.FileOrDash, options: Reduce) -> u8 {
   }
 
   refuse_overwriting(file, options.out)
+  if options.keep is some(folder) {
+    prepare_folder(folder.path())
+
+    // A path such as new/../input leads nowhere until its folder is made.
+    refuse_overwriting(file, options.out)
+  }
+
   try_output(options.out)
   input = load(file)
   input_size = input.program.code.size
@@ -245,7 +276,13 @@ fn reduce(file: cli.FileOrDash, options: Reduce) -> u8 {
 
   io.print_error("{options.pass.name}: {search.error.message()}")
   wanted = search.error
-  ending = search.reduce(trial => if options.verbose { report_trial(trial, wanted) })
+  ending = search.reduce(trial => {
+    if options.verbose { report_trial(trial, wanted) }
+    if trial.error == wanted and options.keep is some(folder) {
+      keep(trial.candidate, folder.path(), options.binary, file)
+    }
+  })
+
   save(search.best, options.out, options.binary)
 
   sizes = "{input_size} -> {search.best.program.code.size} instructions"

@@ -1,5 +1,7 @@
 // These tests run the real main on a simulated machine.
-import server/scenarios { CommandResult, check_all_or_nothing, read_file, run_command }
+import server/scenarios {
+  CommandResult, check_all_or_nothing, main_host, read_file, run_command, write_file,
+}
 import ./samples
 
 fn with_tool(scene: fn()) {
@@ -342,5 +344,115 @@ test "an example of wrong code returns within the same steps" with scenarios {
     expect run_command("exec tiny --steps 8") == CommandResult { stdout: "returns 0\n" }
     expect run_command("run tiny -p peephole --steps 8").stdout
       == "peephole: wrong code: runs out of steps\n"
+  })
+}
+
+const has_spare = """
+  func @main(%n: int) -> int
+    print %n
+    %z: int = sub 5, 5
+    %q: int = div 9, %z
+    ret %q
+
+  func @spare() -> int
+    ret 1
+  """
+
+const without_spare = """
+  func @f0(%0: int) -> int
+    print %0
+    %1: int = sub 5, 5
+    %2: int = div 9, %1
+    ret %2
+
+  """
+
+fn files_in(folder: Str) -> List<Text> {
+  paths = main_host().edit_disk(disk => disk.files.keys())
+  paths.filter(path => path.starts_with("{folder}/")).sorted()
+}
+
+test "--keep saves the last accepted candidate of each count, and nothing else" with scenarios {
+  with_tool(() => {
+    write_file("zero.w", has_spare)
+    write_file("kept/4.w", "left from another day\n")
+    write_file("kept/9.w", "func @mine() -> int\n  ret 9\n")
+    reduced = run_command("reduce zero.w --pass fold --keep kept")
+    expect reduced.exit_code == 0 and reduced.stdout == tiny_division
+    expect reduced.stderr.contains("33 tests")
+    expect files_in("kept") == ["kept/4.w", "kept/6.w", "kept/9.w"]
+    expect read_file("kept/6.w") == without_spare
+    expect read_file("kept/4.w") == tiny_division
+    expect run_command("exec kept/9.w") == CommandResult { stdout: "returns 9\n" }
+  })
+}
+
+const wraps = """
+  func @main() -> int
+    %a: int = call @quiet(7)
+    print %a
+    %m: int = mul 1073741824, 4
+    %d: int = div %m, 4
+    ret %d
+
+  func @quiet(%x: int) -> int
+    %y: int = add %x, 1
+    ret %y
+  """
+
+test "--keep makes its folders, and saves binary" with scenarios {
+  with_tool(() => {
+    options = "--pass peephole --budget 10 --binary -o best.wb --keep runs/first"
+    reduced = run_command("reduce - {options}", input: wraps)
+    expect reduced.exit_code == 3 and reduced.stdout == "" and reduced.stderr.contains("budget")
+    expect scenarios.read_file_bytes("runs/first/6.wb") is some(bytes) and binary.is_binary(bytes)
+    expect run_command("run runs/first/6.wb --pass peephole")
+      == CommandResult { exit_code: 1, stdout: "peephole: wrong code: returns something else\n" }
+  })
+}
+
+test "a folder that can't be made or written to is found before any test" with scenarios {
+  with_tool(() => {
+    write_file("notes", "a file, and not a folder\n")
+    expect run_command("reduce - -p fold -v --keep notes/kept", input: has_spare)
+      == refusal("\"notes/kept\": it isn't a folder")
+    write_file("kept/other", "")
+    main_host().edit_disk(disk => { disk.free_bytes = 0 })
+    expect run_command("reduce - -p fold -v --keep kept", input: has_spare)
+      == refusal("\"kept\": the disk is full")
+  })
+}
+
+test "a save that fails stops the search, and what was kept stays" with scenarios {
+  with_tool(() => {
+    write_file("kept/4.w/other", "")
+    stopped = run_command("reduce - -p fold -v --keep kept", input: has_spare)
+    expect stopped.exit_code == 2 and stopped.stdout == ""
+    expect stopped.stderr.ends_with("leaves 4: accepted\nwhittle: \"kept/4.w\": it's a folder\n")
+    expect files_in("kept") == ["kept/4.w/other", "kept/6.w"]
+    expect read_file("kept/6.w") == without_spare
+  })
+}
+
+test "a search can go on from a kept file, but never replaces it" with scenarios {
+  with_tool(() => {
+    write_file("kept/8.w", has_spare)
+    expect run_command("reduce kept/8.w -p fold --keep kept").stdout == tiny_division
+    write_file("kept/4.w", has_spare)
+    stopped = run_command("reduce kept/4.w -p fold --keep ./kept")
+    expect stopped.exit_code == 2 and stopped.stdout == ""
+    expect stopped.stderr.contains("keeping 4.w would overwrite the input")
+    expect read_file("kept/4.w") == has_spare and read_file("kept/8.w") == has_spare
+  })
+}
+
+test "the output may be in the new folder, but can't reach the input through it" with scenarios {
+  with_tool(() => {
+    write_file("zero.w", has_spare)
+    expect run_command("reduce zero.w -p fold --keep kept -o kept/best").exit_code == 0
+    expect read_file("kept/best") == tiny_division
+    expect run_command("reduce zero.w -p fold --keep new -o new/../zero.w")
+      == refusal("the output would overwrite the input")
+    expect read_file("zero.w") == has_spare
   })
 }

@@ -185,15 +185,32 @@ fn refuse_overwriting(file: cli.FileOrDash, out: cli.File?) {
   }
 }
 
-// Makes the folder, and fails if it can't be written to. The trial is of a file with no name, so
-// that it doesn't depend on what's there.
+// Makes the folder, and fails if it can't be written to, by starting a save and abandoning it.
 fn prepare_folder(folder: Path) {
+  claim file_changes.save_by_writer never returned _
+  claim never uses files except [
+    io.make_folders,
+    file_changes.save_by_writer,
+    file_changes.Writer.add,
+    file_changes.Writer.flush,
+  ]
+
   io.make_folders(folder)
-  file_changes.create_unnamed(folder).add([0])
+  file_changes.save_by_writer("{folder}/whittle-trial", out => {
+    out.add([0])  // A full disk may still have room for an empty file.
+    out.flush()
+    fail Abandoned {}
+  }) catch e {
+    if e is io.Error(error) { fail io.error(folder, error.reason) }
+  }
 }
 
 // The input may itself be a kept file, and then it mustn't be replaced.
 fn keep(candidate: Verified, folder: Path, is_binary: Bool, input: cli.FileOrDash) {
+  claim never uses files except [files.read, io.save]
+  claim before io.save(saved, _, _) { io.is_same_file(input_of(input), saved) returned false }
+  claim if succeeds { io.save returned _ }
+
   name = "{candidate.program.code.size}.{if is_binary { "wb" } else { "w" }}"
   path: Path = "{folder}/{name}"
   if io.is_same_file(input_of(input), path) {
@@ -223,7 +240,19 @@ fn reduce(file: cli.FileOrDash, options: Reduce) -> u8 {
     }
   }
 
-  // It's what the search ended with, and so is minimal if the search said so.
+  // What's kept has the same error too, and goes to the user's folder.
+  claim before keep(candidate, folder, _, input) {
+    identical(input, file)
+      and identical(options.keep?.path(), folder)
+      and any load(loaded) returned original {
+        identical(loaded, file)
+          and options.pass.error_on(candidate, options.steps) is not none
+          and options.pass.error_on(candidate, options.steps)
+            == options.pass.error_on(original, options.steps)
+      }
+  }
+
+  // The example is what the search ended with, and so is minimal if the search said so.
   claim Search.reduce.calls.size <= 1
   claim before save(example, _, _) {
     any Search.reduce(search, _) returned ending {
@@ -250,6 +279,7 @@ fn reduce(file: cli.FileOrDash, options: Reduce) -> u8 {
 
   // No work is done for an output that hasn't been tried.
   claim before Pass.error_on(_, _, _) { try_output(options.out) returned _ }
+  claim before Pass.error_on(_, _, _) { options.keep is none or prepare_folder returned _ }
 
   // It only gives up if the pass doesn't fail.
   claim if succeeds and result != 0 and result != out_of_budget_code {

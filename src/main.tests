@@ -2,6 +2,7 @@
 import server/scenarios {
   CommandResult, check_all_or_nothing, main_host, read_file, run_command, write_file,
 }
+import tasks
 import ./samples
 
 fn with_tool(scene: fn()) {
@@ -454,5 +455,80 @@ test "the output may be in the new folder, but can't reach the input through it"
     expect run_command("reduce zero.w -p fold --keep new -o new/../zero.w")
       == refusal("the output would overwrite the input")
     expect read_file("zero.w") == has_spare
+  })
+}
+
+// The files that a run with -v has said it accepted.
+fn accepted_in(report: Str, extension: Str) -> List<Text> {
+  var paths = report.lines().filter_map(line => {
+    count = try (try line.strip_suffix(": accepted")).words().last()
+    "kept/{count}.{extension}"
+  })
+
+  paths.dedup()
+  paths.sorted()
+}
+
+// Each file has the count in its name, and `run` gives this verdict on it. They're all read first,
+// since a late power cut can take away one whose save failed.
+fn check_kept(paths: [Text], pass: Pass, verdict: Str) {
+  files = paths.map(path => (path, scenarios.read_file_bytes(path) else panic("{path} was listed")))
+  for (path, input) in files {
+    expect run_command("run - -p {pass.name} --steps 1000", input)
+      == CommandResult { exit_code: 1, stdout: "{verdict}\n" }
+    count = samples.program(run_command("convert -", input).stdout).code.size
+    expect path.starts_with("kept/{count}.")
+  }
+}
+
+test "--keep doesn't change a search, and each file fails as the input does" (
+  pass: Pass,
+  seed: u64,
+  budget: u8,
+  is_binary: Bool,
+) with scenarios {
+  set_time_limit(120s)
+  with_tool(() => {
+    input = if pass is :peephole {
+      runnable.generate(seed, 8, 5)
+    } else {
+      generator.generate(seed, 8, 3)
+    }
+
+    write_file("input", binary.encode(input.program))
+    (flag, extension) = if is_binary { ("--binary", "wb") } else { ("", "w") }
+    command = "reduce input -p {pass.name} --budget {budget} --steps 1000 -v {flag}"
+    plain = run_command("{command} -o plain")
+    expect run_command("{command} -o best --keep kept") == plain
+    expect scenarios.read_file_bytes("best") == scenarios.read_file_bytes("plain")
+    expect files_in("kept") == accepted_in(plain.stderr, extension)
+    check_kept(files_in("kept"), pass, plain.stderr.lines()[0])
+  })
+}
+
+test "whatever fails, each kept file is whole, and was saved before the next test" with scenarios {
+  set_time_limit(120s)
+  with_tool(() => {
+    reduced = simulate(() => run_command("reduce - -p fold -v --keep kept", input: has_spare))
+    kept = files_in("kept").filter(path => not path.starts_with("kept/."))
+    check_kept(kept, :fold, "fold: crash: division by zero")
+
+    // Tests 7 and 9 are the first to be accepted.
+    if reduced.stderr.contains("test 8:") { expect read_file("kept/6.w") == without_spare }
+    if reduced.stderr.contains("test 10:") { expect kept == ["kept/4.w", "kept/6.w"] }
+    if reduced.exit_code == 0 { expect read_file("kept/4.w") == tiny_division }
+  })
+}
+
+test "two searches can keep their files in one folder at once" with scenarios {
+  set_time_limit(120s)
+  with_tool(() => {
+    runs = simulate(only: [], () => {
+      tasks.map_index(2, _ => run_command("reduce - -p fold --keep kept", input: has_spare))
+    })
+
+    expect runs.all(run => run.exit_code == 0 and run.stdout == tiny_division)
+    expect files_in("kept") == ["kept/4.w", "kept/6.w"]
+    expect read_file("kept/6.w") == without_spare and read_file("kept/4.w") == tiny_division
   })
 }

@@ -50,6 +50,12 @@ shrinks long fold 4
 "$PROGRAM" generate --functions 30000 --binary -o random
 for pass in fold cse dce inliner; do shrinks random "$pass" 14; done
 
+# Keeping the candidates changes no test, and each one fails as the input does.
+"$PROGRAM" reduce random --pass cse --verbose > plain 2>&1
+"$PROGRAM" reduce random --pass cse --verbose --keep kept 2>&1 | cmp plain -
+[ "$(ls -A kept | sort)" = "$(sed -n 's/.* \([0-9]*\): accepted$/\1.w/p' plain | sort -u)" ]
+for file in kept/*; do [ "$("$PROGRAM" run "$file" --pass cse)" = "$(head -n 1 plain)" ]; done
+
 "$PROGRAM" generate --runnable --functions 30000 --binary -o runnable
 shrinks runnable peephole 20
 "$PROGRAM" exec tiny > /dev/null

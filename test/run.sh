@@ -83,3 +83,31 @@ wait
 cmp tiny piped
 "$PROGRAM" reduce big --pass cse -o /dev/stdout > printed
 cmp tiny printed
+
+# A kept file isn't replaced if it's the input, by name, by a link or by a redirection.
+"$PROGRAM" reduce big --pass cse --keep runs/first | cmp tiny -
+last=runs/first/$(ls -A runs/first | sort -n | head -n 1)
+cmp tiny "$last"
+cp big "$last"
+ln -s "$last" latest
+refuses reduce "$last" --pass cse --keep runs/first
+refuses reduce latest --pass cse --keep runs/first
+refuses reduce - --pass cse --keep runs/first < "$last"
+cmp big "$last"
+
+# Nor is a link in the folder a way to write over another file.
+mv "$last" runs/first/other
+ln -s other "$last"
+code=0
+"$PROGRAM" reduce big --pass cse --keep runs/first || code=$?
+[ "$code" = 2 ]
+cmp big runs/first/other
+
+# No test is spent if the folder can't be made or written to.
+for folder in big big/kept dangling loop /proc/kept /proc/sys; do
+  code=0
+  "$PROGRAM" reduce big --pass cse --verbose --keep "$folder" 2> err || code=$?
+  [ "$code" = 2 ]
+  grep -q "$folder" err
+  if grep -E '^(cse:|test )' err; then exit 1; fi
+done

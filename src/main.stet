@@ -240,16 +240,14 @@ fn reduce(file: cli.FileOrDash, options: Reduce) -> u8 {
     }
   }
 
-  // What's kept has the same error too, and goes to the user's folder.
-  claim before keep(candidate, folder, _, input) {
-    identical(input, file)
-      and identical(options.keep?.path(), folder)
-      and any load(loaded) returned original {
-        identical(loaded, file)
-          and options.pass.error_on(candidate, options.steps) is not none
-          and options.pass.error_on(candidate, options.steps)
-            == options.pass.error_on(original, options.steps)
-      }
+  // Each candidate that the search calls accepted has the input's error too.
+  claim before search.tell(trial, _) {
+    not trial.is_accepted or any load(loaded) returned original {
+      identical(loaded, file)
+        and options.pass.error_on(trial.candidate, options.steps) is not none
+        and options.pass.error_on(trial.candidate, options.steps)
+          == options.pass.error_on(original, options.steps)
+    }
   }
 
   // The example is what the search ended with, and so is minimal if the search said so.
@@ -305,10 +303,20 @@ fn reduce(file: cli.FileOrDash, options: Reduce) -> u8 {
   }
 
   io.print_error("{options.pass.name}: {search.error.message()}")
-  wanted = search.error
   ending = search.reduce(trial => {
-    if options.verbose { report_trial(trial, wanted) }
-    if trial.error == wanted and options.keep is some(folder) {
+    // Just the accepted candidates are kept, and the search can't go on without that.
+    claim before keep(candidate, folder, is_binary, source) {
+      trial.is_accepted
+        and identical(candidate, trial.candidate)
+        and identical(options.keep?.path(), folder)
+        and is_binary == options.binary
+        and identical(source, file)
+    }
+
+    claim if succeeds and trial.is_accepted and options.keep is not none { keep returned _ }
+
+    if options.verbose { report_trial(trial) }
+    if trial.is_accepted and options.keep is some(folder) {
       keep(trial.candidate, folder.path(), options.binary, file)
     }
   })
@@ -333,10 +341,10 @@ fn reduce(file: cli.FileOrDash, options: Reduce) -> u8 {
   }
 }
 
-fn report_trial(trial: Trial, wanted: passes.Error) {
+fn report_trial(trial: Trial) {
   outcome = match trial.error {
     none => "no failure"
-    some(error) => if error == wanted { "accepted" } else { "another error: {error.message()}" }
+    some(error) => if trial.is_accepted { "accepted" } else { "another error: {error.message()}" }
   }
 
   cut = "{trial.kind.name} at {trial.sites.with_noun("site", "sites")}"

@@ -13,7 +13,14 @@ import ./wrong_code
 pub type Ending = minimal | out_of_budget
 
 // One test of a candidate, which was made by cutting at this many sites.
-pub data Trial { number: Size, kind: Kind, sites: Size, candidate: read Verified, error: Error? }
+pub data Trial {
+  number: Size,
+  kind: Kind,
+  sites: Size,
+  candidate: read Verified,
+  error: Error?,
+  is_accepted: Bool,
+}
 
 // Candidates are remembered by their SHA-256, since thousands of large ones wouldn't fit in memory.
 type Digest = [u8; 32]
@@ -85,6 +92,11 @@ spec fn Search.has_noted_tests(self) -> Bool {
 spec fn is_new(program: Program, earlier: Search) -> Bool {
   not earlier.is_past(program)
     and every Pass.error_on(_, tested, _) returned _ { tested.program != program }
+}
+
+// The trial calls its candidate accepted just if that has the search's error.
+spec fn Search.agrees_with(self, trial: Trial) -> Bool {
+  trial.is_accepted == (@pass.error_on(trial.candidate, @steps) == @error)
 }
 
 // The program is well formed, and the pass doesn't fail on it with this error.
@@ -194,6 +206,7 @@ pub fn Search.reduce<E>(edit self, observe: fn(Trial) fails E) -> Ending fails E
   claim @follows(old self)
   claim if succeeds { @has_noted_tests() }
   claim before Pass.error_on(_, candidate, _) { is_new(candidate.program, old self) }
+  claim before tell(trial, _) { (old self).agrees_with(trial) }
   claim not size.of((old self).best.program).is_below(size.of(@best.program))
   claim Pass.error_on.calls.size == @tests - old @tests
   claim if succeeds and result is :out_of_budget { @tests == @budget }
@@ -223,17 +236,23 @@ fn Search.cut_in_batches<E>(edit self, kinds: [Kind], observe: fn(Trial) fails E
   claim @follows(old self)
   claim if succeeds or fails OutOfBudget { @has_noted_tests() }
   claim before Pass.error_on(_, candidate, _) { is_new(candidate.program, old self) }
+  claim before tell(trial, _) { (old self).agrees_with(trial) }
   claim Pass.error_on.calls.size == @tests - old @tests
   claim if fails OutOfBudget { @tests == @budget }
 
   var parts = 1
   while kinds.any(kind => cuts.sites(@best, @run, kind).size > parts) {
     invariant @follows(old self) and @has_noted_tests()
+    invariant Pass.error_on.calls.size == @tests - old @tests
 
     for kind in kinds {
       invariant @follows(old self) and @has_noted_tests()
+      invariant Pass.error_on.calls.size == @tests - old @tests
 
       loop {
+        invariant @follows(old self) and @has_noted_tests()
+        invariant Pass.error_on.calls.size == @tests - old @tests
+
         before = @best_size.instructions
         _ = @sweep(kind, parts, observe)
         if @best_size.instructions >= before - before / 8 { break }
@@ -249,6 +268,7 @@ fn Search.cut_singly<E>(edit self, observe: fn(Trial) fails E) fails OutOfBudget
   claim @follows(old self)
   claim if succeeds or fails OutOfBudget { @has_noted_tests() }
   claim before Pass.error_on(_, candidate, _) { is_new(candidate.program, old self) }
+  claim before tell(trial, _) { (old self).agrees_with(trial) }
   claim Pass.error_on.calls.size == @tests - old @tests
   claim if fails OutOfBudget { @tests == @budget }
   claim if succeeds {
@@ -278,6 +298,7 @@ fn Search.sweep<E>(edit self, kind: Kind, parts: Int?, observe: fn(Trial) fails 
   claim @follows(old self)
   claim if succeeds or fails OutOfBudget { @has_noted_tests() }
   claim before Pass.error_on(_, candidate, _) { is_new(candidate.program, old self) }
+  claim before tell(trial, _) { (old self).agrees_with(trial) }
   claim Pass.error_on.calls.size == @tests - old @tests
   claim if fails OutOfBudget { @tests == @budget }
   claim if succeeds and not result {
@@ -304,6 +325,10 @@ fn Search.sweep<E>(edit self, kind: Kind, parts: Int?, observe: fn(Trial) fails 
       has_shrunk = true
     } else {
       proof @still_rules_out(earlier, kind)
+      prove parts is not none or @rules_out(kind, [sites[start]])
+      prove has_shrunk
+        or parts is not none
+        or every at in end..sites.size { @rules_out(kind, [sites[at]]) }
     }
 
     end = min(start, sites.size)
@@ -319,6 +344,7 @@ fn Search.attempt<E>(edit self, kind: Kind, sites: [Site], observe: fn(Trial) fa
   claim @follows(old self)
   claim if succeeds or fails OutOfBudget { @has_noted_tests() }
   claim before Pass.error_on(_, candidate, _) { is_new(candidate.program, old self) }
+  claim before tell(trial, _) { (old self).agrees_with(trial) }
   claim Pass.error_on.calls.size == @tests - old @tests
   claim if fails OutOfBudget { @tests == @budget }
   claim if succeeds and result { @best_size.is_below(old @best_size) }
@@ -338,8 +364,9 @@ fn Search.attempt<E>(edit self, kind: Kind, sites: [Site], observe: fn(Trial) fa
 
   @tests += 1
   error = @pass.error_on(candidate, @steps)
-  observe(Trial { number: @tests, kind, sites: sites.size, candidate, error })
-  if error != @error {
+  is_accepted = error == @error
+  tell(Trial { number: @tests, kind, sites: sites.size, candidate, error, is_accepted }, observe)
+  if not is_accepted {
     @rejected.add(digest)
     @witnesses = proof_only(@witnesses.with_entry(digest, candidate.program))
     return false
@@ -350,3 +377,6 @@ fn Search.attempt<E>(edit self, kind: Kind, sites: [Site], observe: fn(Trial) fa
   @best = candidate
   true
 }
+
+// Claims can't name the calls of a parameter, so always call the observer through this.
+fn tell<E>(trial: Trial, observe: fn(Trial) fails E) fails E { observe(trial) }

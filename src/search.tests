@@ -48,7 +48,8 @@ fn follow_search(input: Verified, pass: Pass, small_budget: u8?) {
     expect size.of(candidate).is_below(size.of(best))
     expect not tested.has(binary.encode(candidate))
     tested.add(binary.encode(candidate))
-    if trial.error == pass.error_on(input, max_steps) { best = candidate }
+    expect trial.is_accepted == (trial.error == pass.error_on(input, max_steps))
+    if trial.is_accepted { best = candidate }
   })
 
   expect search.best.program == best

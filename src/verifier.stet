@@ -151,6 +151,7 @@ fn find_blocks(program: Program) -> (List<Block>, List<BlockId>) {
     invariant at == 0 or (code[0].op is :func and function == function_of(code, at - 1))
     invariant every i in 1..at { well_formed.may_follow(code[i - 1].op, code[i].op) }
 
+    // Each instruction before the open block lies in the block that's listed for it.
     invariant every i in 0..open {
       block_ids[i] < blocks.size
         and blocks[block_ids[i]].header <= i <= blocks[block_ids[i]].terminator
@@ -217,6 +218,7 @@ fn link_blocks(program: Program, block_ids: [BlockId], edit blocks: [Block]) -> 
     proof body_has_no_edges(program, header, terminator)
     if header == function { edges.push(Edge { from: root, to: from }) }
     for index, operand in program.operands_of(terminator) {
+      // Only real edges have been listed.
       invariant every edge in edges { is_edge(program, old blocks, edge) }
       invariant every id in 0..from { has_edges_of(program, old blocks, block_ids, id, edges) }
       invariant every block in blocks {

@@ -4,6 +4,7 @@ import ./generator
 import ./plain_machine
 import ./runnable
 import ./samples
+import ./steps
 
 const max_steps = 1000
 
@@ -201,4 +202,34 @@ test "a wrong number that's compared with the exact one doesn't keep its chain" 
   text = passing_down_a_wrong_number(100, "%same: bool = eq %x, 100 / ret %same")
   (search, ending) = reduced(text, :peephole, budget: 300)
   expect ending == :minimal and search.best.program.code.size <= 6
+}
+
+// A chain that the failure doesn't need has to end as minimal and tiny, within 1,000 tests.
+fn check_shrinks(input: Verified, pass: Pass) {
+  var search = Search.start(input, pass, budget: 1000, steps: 100_000)
+  ending = search.reduce(_ => {})
+  expect search.best.program.code.size <= 20
+  expect ending == :minimal
+}
+
+test "a sum is shortened though its total is the first input and the second in turn" {
+  sum = steps.program(steps.goes_wrong, 300, "ret %x<", index => {
+    "%t#: int = mul #, # / %x#: int = add {if index % 2 == 0 { "%x<, %t#" } else { "%t#, %x<" }}"
+  })
+
+  check_shrinks(sum, :peephole)
+}
+
+test "bad output is followed through selects that take either side" {
+  sides = """
+    tfftttffttftfttftffttfftttttttttttttffftffttffftfftfffffttfttfffttfffttttff
+    fttffffftfffttfftfffffffttfftftttfffttttffffftfftttfttftttfttfttttttttfftff
+    tttftffftffftftftfttfftftfftttftffftfffftttftttftttfftttffttffftfftftfttftf
+    fftttfffftftttffftfftftttfffttfftfttfttfttttftftffttttfttftftttfffttffffftf
+    """.replace("\n", "")
+  selects = steps.program(steps.loses_type, 300, "ret %x<", index => {
+    "%x#: bool = select {if sides[index] == 't' { "true, %x<, false" } else { "false, false, %x<" }}"
+  })
+
+  check_shrinks(selects, :fold)
 }

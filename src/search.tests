@@ -233,3 +233,17 @@ test "bad output is followed through selects that take either side" {
 
   check_shrinks(selects, :fold)
 }
+
+test "a sum shrinks, whatever its terms and the order of its inputs" (
+  term: steps.Term,
+  seed: u64,
+  is_compared: Bool,
+) {
+  set_time_limit(120s)
+  check_shrinks(steps.sum(300, term, seed, is_compared), :peephole)
+}
+
+test "bad output shrinks, whichever inputs it's passed on by" (kinds: steps.Picks) {
+  set_time_limit(120s)
+  check_shrinks(steps.picks(1000, kinds), :fold)
+}

@@ -2,9 +2,10 @@
 // them, or at many at once. Whichever are chosen, the program stays well formed.
 //
 // The cuts for wrong code are only available with the history of the program's run.
-import ./bytecode { Operand, Program, Type }
+import ./bytecode { Operand, Position, Program, Type }
 import ./constants
 import ./history { History }
+import ./lineage
 import ./offset
 import ./patch { Patch }
 import ./size
@@ -23,6 +24,8 @@ pub table Kind    | summary: Str {
   merge_function  | "for wrong code, merge a function that has one ret into its only call"
   last_value      | "for wrong code, use the value that a result or a parameter last had"
   add_difference  | "for wrong code, drop a step of arithmetic, and add the difference that it made"
+  forward_chain   | "use the value before it in its chain for a result"
+  add_along_chain | "for wrong code, drop a step, and add its difference to the value before it"
   keep_major_edge | "collapse a branch to the side that leads to more blocks"
   return_early    | "return 0 or false in place of a jump or a branch"
   zero_result     | "drop a print, or use 0 or false for a result or a parameter"
@@ -67,7 +70,9 @@ pub spec fn is_site(source: Verified, run: History?, kind: Kind, at: Int) -> Boo
     :return_early => op is :jump | :branch
     :zero_result => has_result or op is :print
     :one_result => has_result
-    :add_difference => has_result and is_step(program, run, at)
+    :add_difference => has_result and is_step(program, run, offset.first_inputs(program), at)
+    :add_along_chain => has_result and is_step(program, run, lineage.earlier_values(source), at)
+    :forward_chain => has_result and lineage.later_steps(source).get(at) is some(some(_))
     :drop_uncalled => op is :func and is_uncalled(run, at)
     :keep_last_edge => op is :branch and last_side(run, at) is not none
     :call_directly => op is :func and shortcut_to(program, run, at) is not none
@@ -108,7 +113,8 @@ pub fn sites(source: Verified, run: History?, kind: Kind) -> List<Site> {
   program = source.program
   code = program.code
   count = if kind.is_on_operands() { program.operands.size } else { code.size }
-  known = if kind is :known_result { constants.known_values(source) } else { [] }
+  substitutes = substitutes_for(source, kind)
+  earlier = bases_for(source, kind)
   is_mergeable = if kind is :merge_function { splice.mergeable_calls(source) } else { [] }
   var found = List<Site>()
   for at in 0..count {
@@ -121,9 +127,11 @@ pub fn sites(source: Verified, run: History?, kind: Kind) -> List<Site> {
       :keep_major_edge | :keep_minor_edge => code[at].op is :branch
       :return_early => code[at].op is :jump | :branch
       :zero_result => code[at].has_value() or code[at].op is :print
-      :known_result => known[at] is not none
+      :known_result => substitutes[at] is not none
+      :forward_chain => code[at].has_value() and substitutes[at] is not none
       :one_result => code[at].has_value()
-      :add_difference => code[at].has_value() and is_step(program, run, at)
+      :add_difference | :add_along_chain =>
+        code[at].has_value() and is_step(program, run, earlier, at)
       :drop_uncalled => code[at].op is :func and is_uncalled(run, at)
       :keep_last_edge => code[at].op is :branch and last_side(run, at) is not none
       :call_directly => code[at].op is :func and shortcut_to(program, run, at) is not none
@@ -152,8 +160,9 @@ pub fn apply(source: Verified, run: History?, kind: Kind, chosen: [Site]) -> Pro
   if kind.is_on_operands() { return simplify_operands(program, run, kind, chosen) }
   if kind is :merge_function { return splice.merge_calls(source, chosen) }
   if kind is :call_directly { return call_deepest(source, run, chosen) }
-  if kind is :add_difference {
-    return offset.skip_steps(source, run else panic("a site needs a run"), chosen)
+  if kind is :add_difference | :add_along_chain {
+    seen = run else panic("a site needs a run")
+    return offset.skip_steps(source, seen, bases_for(source, kind), chosen)
   }
 
   var patch = Patch.new(source)
@@ -161,14 +170,14 @@ pub fn apply(source: Verified, run: History?, kind: Kind, chosen: [Site]) -> Pro
     :drop_function | :drop_uncalled => drop_functions(program, chosen, edit patch)
     :keep_major_edge | :keep_minor_edge | :keep_last_edge | :return_early =>
       cut_edges(source, run, kind, chosen, edit patch)
-    :zero_result | :one_result | :known_result | :last_value | :forward_first | :forward_second
-        | :forward_third => {
+    :zero_result | :one_result | :known_result | :last_value | :forward_chain | :forward_first
+        | :forward_second | :forward_third => {
       replace_results(source, run, kind, chosen, edit patch)
     }
     :merge_block => merge_blocks(source, run, chosen, edit patch)
     :bypass_block => bypass_blocks(program, chosen, edit patch)
-    :merge_function | :call_directly | :add_difference | :tied_operand | :zero_operand
-      | :one_operand | :halve_operand => panic("these need no patch")
+    :merge_function | :call_directly | :add_difference | :add_along_chain | :tied_operand
+      | :zero_operand | :one_operand | :halve_operand => panic("these need no patch")
   }
 
   prove kind is :keep_major_edge | :keep_minor_edge | :keep_last_edge | :return_early | :merge_block
@@ -182,7 +191,7 @@ pub fn Kind.is_on_operands(self) -> Bool {
 
 pub fn Kind.is_for_wrong_code(self) -> Bool {
   self is :drop_uncalled | :tied_operand | :call_directly | :keep_last_edge | :add_difference
-    | :merge_function | :last_value
+    | :add_along_chain | :merge_function | :last_value
 }
 
 fn last_value(run: History?, at: Int) -> Operand? { (try run).last_values[at] }
@@ -194,8 +203,26 @@ fn is_uncalled(run: History?, function: Int) -> Bool {
 
 fn last_side(run: History?, branch: Int) -> Bool? { (try run).last_sides[branch] }
 
-fn is_step(program: Program, run: History?, at: Int) -> Bool {
-  run is some(seen) and offset.carried_input(program, seen, at) is not none
+fn is_step(program: Program, run: History?, earlier: [Position?], at: Int) -> Bool {
+  run is some(seen) and offset.carried_value(program, seen, earlier, at) is not none
+}
+
+// What each result would be replaced with, for the kinds that take the whole program to say.
+fn substitutes_for(source: Verified, kind: Kind) -> List<Operand?> {
+  match kind {
+    :known_result => constants.known_values(source)
+    :forward_chain => lineage.later_steps(source)
+    else => []
+  }
+}
+
+// What each result's difference would be added to, for the kinds that add one.
+fn bases_for(source: Verified, kind: Kind) -> List<Position?> {
+  match kind {
+    :add_difference => offset.first_inputs(source.program)
+    :add_along_chain => lineage.earlier_values(source)
+    else => []
+  }
 }
 
 fn shortcut_to(program: Program, run: History?, function: Int) -> Shortcut? {
@@ -237,12 +264,12 @@ fn replace_results(source: Verified, run: History?, kind: Kind, chosen: [Site], 
   claim identical(patch.source, old patch.source) and every at in chosen { patch.changes_at(at) }
 
   program = source.program
-  known = if kind is :known_result { constants.known_values(source) } else { [] }
+  substitutes = substitutes_for(source, kind)
   for at in chosen {
     substitute = match kind {
       :zero_result => bytecode.zero(program.code[at].yields)
       :one_result => one(program.code[at].yields)
-      :known_result => known[at] else panic("a site's value is known")
+      :known_result | :forward_chain => substitutes[at] else panic("a site has a substitute")
       :last_value => last_value(run, at) else panic("a site has had a value")
       else => forwarded(program, at, kind) else panic("a site has such an input")
     }

@@ -229,3 +229,16 @@ test "a step of arithmetic can be dropped for the difference that it made" {
   expect apply(source, history.of(source, 500), :add_difference, [2, 3])
     == samples.program("{head} %c: int = add %n, 14 / print 15 / ret %c")
 }
+
+test "a chain is followed through the input that has the most behind it" {
+  start = "{head} %a: int = add %n, 5 / %b: int = mul %a, %a / %t: int = mul 3, 3 /"
+  text = "{start} %c: int = sub %t, %b / ret %c"
+  expect gives(:forward_chain, text, [
+    "{head} %a: int = add %n, 5 / %t: int = mul 3, 3 / %c: int = sub %t, %a / ret %c",
+    "{start} ret %b",
+  ])
+
+  source = samples.verified(text)
+  expect apply(source, history.of(source, 500), :add_along_chain, [2, 3])
+    == samples.program("{head} %t: int = mul 3, 3 / %c: int = add %n, -16 / ret %c")
+}

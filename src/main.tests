@@ -110,7 +110,7 @@ test "reduce writes a tiny example that fails in the same way" with scenarios {
     reduced = run_command("reduce - --pass fold", input: folds_to_zero)
     report = """
       fold: crash: division by zero
-      7 -> 4 instructions in 37 tests, and 17 saved by remembering
+      7 -> 4 instructions in 38 tests, and 17 saved by remembering
       minimal: no single cut keeps the error
 
       """

@@ -1,24 +1,36 @@
 // Shortens the arithmetic on a number that's already wrong. A last value would put the number
 // right, and forwarding an input would change it in the run before the pass too. Adding a constant
 // to an earlier value does neither.
-import ./bytecode { Operand, Position, Program }
+import ./bytecode { Position, Program }
 import ./history { History }
 import ./patch { Patch }
 import ./verifier { Verified }
 
-// If the instruction gave an int, and took one that isn't a constant, returns the first of those.
-pub fn carried_input(program: Program, run: History, at: Int) -> Operand? {
-  if run.last_values[at] is not some(:int(_)) { return none }
-  for input in program.operands_of(at) {
-    if input is :value(used) and program.code[used].yields is :int { return input }
-  }
+// For each instruction, the first int that it takes and that isn't a constant.
+pub fn first_inputs(program: Program) -> List<Position?> {
+  List.filled_by(program.code.size, at => {
+    for input in program.operands_of(at) {
+      if input is :value(used) and program.code[used].yields is :int { return some(used) }
+    }
 
-  none
+    none
+  })
 }
 
-// Drops each step, which has a carried input. An int that was worked out from one becomes that
-// input plus their last difference. Any other use gets the step's last value.
-pub fn skip_steps(source: Verified, run: History, steps: [Position]) -> Program {
+// If the instruction gave an int, returns the value that it's a step from. `earlier` lists those.
+pub fn carried_value(program: Program, run: History, earlier: [Position?], at: Int) -> Position? {
+  if program.code[at].op is :param or run.last_values[at] is not some(:int(_)) { return none }
+  earlier[at]
+}
+
+// Drops each step, which has a carried value. An int that was worked out from one becomes that
+// value plus their last difference. Any other use gets the step's last value.
+pub fn skip_steps(
+  source: Verified,
+  run: History,
+  earlier: [Position?],
+  steps: [Position],
+) -> Program {
   claim if steps.size > 0 { result.code.size < source.program.code.size }
 
   program = source.program
@@ -26,7 +38,8 @@ pub fn skip_steps(source: Verified, run: History, steps: [Position]) -> Program 
   for done, at in steps {
     invariant done == 0 or (steps[0] < is_dropped.size and is_dropped[steps[0]])
 
-    patch.replace(at, carried_input(program, run, at) else panic("a step has such an input"))
+    carried = carried_value(program, run, earlier, at) else panic("a step has such a value")
+    patch.replace(at, :value(carried))
     is_dropped[at] = true
   }
 
@@ -35,10 +48,10 @@ pub fn skip_steps(source: Verified, run: History, steps: [Position]) -> Program 
     invariant out.code.size <= at - Int(steps.size > 0 and steps[0] < at)
 
     if is_dropped[at] { continue }
-    if carried_input(program, run, at) is some(:value(input)) and is_dropped[input] {
-      :value(earlier) = patch.resolve(:value(input)) else panic("a carried input is a value")
-      difference = last_number(run, at) -% last_number(run, earlier)
-      positions[at] = out.add(:add, :int, [:value(earlier), :int(difference)])
+    if carried_value(program, run, earlier, at) is some(carried) and is_dropped[carried] {
+      :value(kept) = patch.resolve(:value(carried)) else panic("a step is replaced with a value")
+      difference = last_number(run, at) -% last_number(run, kept)
+      positions[at] = out.add(:add, :int, [:value(kept), :int(difference)])
       continue
     }
 

@@ -249,6 +249,8 @@ fn Search.cut_in_batches<E>(edit self, kinds: [Kind], observe: fn(Trial) fails E
       invariant @follows(old self) and @has_noted_tests()
       invariant Pass.error_on.calls.size == @tests - old @tests
 
+      // Finding the chains is slow in a huge program, which the first halves often make small.
+      if parts == 1 and kind is :forward_chain | :add_along_chain { continue }
       loop {
         invariant @follows(old self) and @has_noted_tests()
         invariant Pass.error_on.calls.size == @tests - old @tests

@@ -247,3 +247,16 @@ test "bad output shrinks, whichever inputs it's passed on by" (kinds: steps.Pick
   set_time_limit(120s)
   check_shrinks(steps.picks(1000, kinds), :fold)
 }
+
+test "a chain of short-circuit checks doesn't keep its branches" {
+  check = """
+    branch %ok<, ^t#, ^j#(false) / ^t#: / %c#: bool = lt %n, # / jump ^j#(%c#) / ^j#(%ok#: bool):
+    """
+  ending = "%r: int = select %ok<, 1, 0 / ret %r"
+  check_shrinks(steps.program(steps.goes_wrong, each(20, 100), ending, _ => check), :peephole)
+}
+
+test "a flag that's kept as an int doesn't keep its chain" {
+  flag = "%c#: bool = eq %x<, 1 / %x#: int = select %c#, 1, 0"
+  check_shrinks(steps.program(steps.goes_wrong, each(20, 100), "ret %x<", _ => flag), :peephole)
+}

@@ -260,3 +260,11 @@ test "a flag that's kept as an int doesn't keep its chain" {
   flag = "%c#: bool = eq %x<, 1 / %x#: int = select %c#, 1, 0"
   check_shrinks(steps.program(steps.goes_wrong, each(20, 100), "ret %x<", _ => flag), :peephole)
 }
+
+test "a wrong truth value's chain shrinks, however it's passed on" (
+  kinds: steps.Checks,
+  use: steps.Use,
+) {
+  set_time_limit(120s)
+  check_shrinks(steps.checks(100, kinds, use), :peephole)
+}

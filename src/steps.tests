@@ -71,3 +71,30 @@ pub fn picks(count: Int, kinds: Picks) -> Verified {
   start = "{loses_type} / %other: bool = lt %n, 5"
   program(start, count, "ret %x<", index => "%x#: bool = {kinds[index % kinds.size].code}")
 }
+
+// Ways to pass on a truth value, so that a wrong one stays wrong. %c# is true, and %d# is false.
+pub table Check | code: Str {
+  and_then      | "branch %ok<, ^t#, ^j#(false) / ^t#: / jump ^j#(%c#) / ^j#(%ok#: bool):"
+  and_after     | "branch %c#, ^t#, ^j#(false) / ^t#: / jump ^j#(%ok<) / ^j#(%ok#: bool):"
+  or_else       | "branch %ok<, ^j#(true), ^t# / ^t#: / jump ^j#(%d#) / ^j#(%ok#: bool):"
+  negated       | "branch %ok<, ^j#(false), ^j#(true) / ^j#(%ok#: bool):"
+  between       | "branch %c#, ^t#, ^j#(false) / ^t#: / branch %ok<, ^j#(%c#), ^j#(false) / ^j#(%ok#: bool):"
+  two_arms      | "branch %ok<, ^t#, ^e# / ^t#: / jump ^j#(%c#) / ^e#: / jump ^j#(%d#) / ^j#(%ok#: bool):"
+  joined_int    | "branch %ok<, ^j#(#), ^j#(0) / ^j#(%i#: int): / %ok#: bool = eq #, %i#"
+  selected      | "%ok#: bool = select %ok<, %c#, false"
+  selected_int  | "%i#: int = select %ok<, 1, 0 / %ok#: bool = eq %i#, 1"
+}
+
+pub type Checks = List<Check> where it.size > 0
+
+// Ways for the last truth value to show.
+pub table Use | code: Str {
+  returned    | "%r: int = select %ok<, 1, 0 / ret %r"
+  printed     | "branch %ok<, ^yes, ^no / ^yes: / print 1 / ret 0 / ^no: / ret 0"
+}
+
+pub fn checks(count: Int, kinds: Checks, use: Use) -> Verified {
+  program(goes_wrong, count, use.code, index => {
+    "%c#: bool = lt %n, # / %d#: bool = lt #, %n / {kinds[index % kinds.size].code}"
+  })
+}

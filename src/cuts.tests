@@ -242,3 +242,13 @@ test "a chain is followed through the input that has the most behind it" {
   expect apply(source, history.of(source, 500), :add_along_chain, [2, 3])
     == samples.program("{head} %t: int = mul 3, 3 / %c: int = add %n, -16 / ret %c")
 }
+
+test "a chain is followed by way of the other type, and from a branch to its join" {
+  start = "{head} %a: int = add %n, 5 / %c: bool = eq %a, 1 /"
+  expect gives(:forward_chain, "{start} %b: int = select %c, 1, 0 / ret %b", ["{start} ret %a"])
+  expect gives(
+    :forward_chain,
+    "{start} branch %c, ^x, ^y / ^x: / jump ^z(1) / ^y: / jump ^z(%n) / ^z(%b: int): / ret %b",
+    ["{start} branch %c, ^x, ^y / ^x: / jump ^z / ^y: / jump ^z / ^z: / ret %a"],
+  )
+}

@@ -68,3 +68,29 @@ fn main_body(top: Top) -> Text {
       """
   }
 }
+
+// What a function says yes or no with, and how its caller turns that into a truth value.
+pub table Answer | yes: Str | no: Str | check: Str {
+  int            | "1"      | "0"     | "eq %r, 1"
+  bool           | "true"   | "false" | "copy %r"
+}
+
+// The functions from @f0 on. Each adds 3, calls the next, and branches on its answer. The last one
+// only goes wrong if the first was given 7.
+pub fn answering(length: Int, answer_of: fn(Int) -> Answer) -> Text {
+  functions = List.filled_by(length + 1, index => {
+    (own, next) = (answer_of(index), answer_of(index + 1))
+    decides = if index < length {
+      "%y: int = add %x, 3 / %r: {next.name} = call @f{index + 1}(%y) / %ok: bool = {next.check}"
+    } else {
+      "%less: bool = lt %x, {7 + 3 * length} / %ok: bool = not %less"
+    }
+
+    """
+      func @f{index}(%x: int) -> {own.name} / {decides}
+      branch %ok, ^yes, ^no / ^yes: / ret {own.yes} / ^no: / ret {own.no}
+      """
+  })
+
+  functions.join(" / ")
+}

@@ -268,3 +268,9 @@ test "a wrong truth value's chain shrinks, however it's passed on" (
   set_time_limit(120s)
   check_shrinks(steps.checks(100, kinds, use), :peephole)
 }
+
+test "a chain of bool functions under an int function shrinks" {
+  top = "func @main -> int / %r: int = call @f0(7) / print %r / ret 0"
+  chain = chains.answering(100, index => if index == 0 { :int } else { :bool })
+  check_shrinks(samples.verified("{top} / {chain}"), :peephole)
+}

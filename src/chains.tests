@@ -94,3 +94,5 @@ pub fn answering(length: Int, answer_of: fn(Int) -> Answer) -> Text {
 
   functions.join(" / ")
 }
+
+pub type Answers = List<Answer> where it.size > 0

@@ -274,3 +274,21 @@ test "a chain of bool functions under an int function shrinks" {
   chain = chains.answering(100, index => if index == 0 { :int } else { :bool })
   check_shrinks(samples.verified("{top} / {chain}"), :peephole)
 }
+
+test "a chain of calls shrinks, whatever its functions return" (
+  answers: chains.Answers,
+  takes_turns: Bool,
+  use: steps.Use,
+) {
+  set_time_limit(120s)
+  length = 100
+  chain = chains.answering(length, index => {
+    answers[if takes_turns { index % answers.size } else { index * answers.size / (length + 2) }]
+  })
+
+  top = """
+    func @main -> int / %r: {answers[0].name} = call @f0(7) / %ok: bool = {answers[0].check}
+    {use.code.replace("<", "")}
+    """
+  check_shrinks(samples.verified("{top} / {chain}"), :peephole)
+}

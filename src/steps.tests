@@ -89,7 +89,7 @@ pub type Checks = List<Check> where it.size > 0
 
 // Ways for the last truth value to show.
 pub table Use | code: Str {
-  returned    | "%r: int = select %ok<, 1, 0 / ret %r"
+  returned    | "%shown: int = select %ok<, 1, 0 / ret %shown"
   printed     | "branch %ok<, ^yes, ^no / ^yes: / print 1 / ret 0 / ^no: / ret 0"
 }
 

@@ -30,6 +30,7 @@ pub table Kind    | summary: Str {
   return_early    | "return 0 or false in place of a jump or a branch"
   zero_result     | "drop a print, or use 0 or false for a result or a parameter"
   known_result    | "use the constant or the value that a result works out to"
+  return_truth    | "for wrong code, return a branch's condition in place of the branch"
   keep_minor_edge | "collapse a branch to its other side"
   merge_block     | "merge a block into the only jump that leads to it"
   bypass_block    | "drop a block that only jumps to another"
@@ -68,6 +69,7 @@ pub spec fn is_site(source: Verified, run: History?, kind: Kind, at: Int) -> Boo
     :drop_function => op is :func
     :keep_major_edge | :keep_minor_edge => op is :branch
     :return_early => op is :jump | :branch
+    :return_truth => op is :branch and run is not none and returns_bool(source, at)
     :zero_result => has_result or op is :print
     :one_result => has_result
     :add_difference => has_result and is_step(program, run, offset.first_inputs(program), at)
@@ -126,6 +128,7 @@ pub fn sites(source: Verified, run: History?, kind: Kind) -> List<Site> {
       :drop_function => code[at].op is :func
       :keep_major_edge | :keep_minor_edge => code[at].op is :branch
       :return_early => code[at].op is :jump | :branch
+      :return_truth => code[at].op is :branch and returns_bool(source, at)
       :zero_result => code[at].has_value() or code[at].op is :print
       :known_result => substitutes[at] is not none
       :forward_chain => code[at].has_value() and substitutes[at] is not none
@@ -168,7 +171,7 @@ pub fn apply(source: Verified, run: History?, kind: Kind, chosen: [Site]) -> Pro
   var patch = Patch.new(source)
   match kind {
     :drop_function | :drop_uncalled => drop_functions(program, chosen, edit patch)
-    :keep_major_edge | :keep_minor_edge | :keep_last_edge | :return_early =>
+    :keep_major_edge | :keep_minor_edge | :keep_last_edge | :return_early | :return_truth =>
       cut_edges(source, run, kind, chosen, edit patch)
     :zero_result | :one_result | :known_result | :last_value | :forward_chain | :forward_first
         | :forward_second | :forward_third => {
@@ -180,7 +183,8 @@ pub fn apply(source: Verified, run: History?, kind: Kind, chosen: [Site]) -> Pro
       | :zero_operand | :one_operand | :halve_operand => panic("these need no patch")
   }
 
-  prove kind is :keep_major_edge | :keep_minor_edge | :keep_last_edge | :return_early | :merge_block
+  prove kind.is_on_edges()
+    or kind is :merge_block
     or (program.code[chosen[0]].op.role is not :terminator and patch.changes_at(chosen[0]))
   patch.apply()
 }
@@ -189,9 +193,13 @@ pub fn Kind.is_on_operands(self) -> Bool {
   self is :tied_operand | :zero_operand | :one_operand | :halve_operand
 }
 
+spec fn Kind.is_on_edges(self) -> Bool {
+  self is :keep_major_edge | :keep_minor_edge | :keep_last_edge | :return_early | :return_truth
+}
+
 pub fn Kind.is_for_wrong_code(self) -> Bool {
   self is :drop_uncalled | :tied_operand | :call_directly | :keep_last_edge | :add_difference
-    | :add_along_chain | :merge_function | :last_value
+    | :add_along_chain | :merge_function | :last_value | :return_truth
 }
 
 fn last_value(run: History?, at: Int) -> Operand? { (try run).last_values[at] }
@@ -240,11 +248,15 @@ fn one(wanted: Type) -> Operand {
   if wanted is :bool { :bool(true) } else { :int(1) }
 }
 
+fn returns_bool(source: Verified, at: Int) -> Bool {
+  source.program.code[source.block_at(at).function].yields is :bool
+}
+
 // Where a jump or a call leads.
 fn goal_of(program: Program, at: Int) -> Int { bytecode.target_of(program.operands_of(at)) }
 
 fn cut_edges(source: Verified, run: History?, kind: Kind, exits: [Site], edit patch: Patch) {
-  proved require kind is :keep_major_edge | :keep_minor_edge | :keep_last_edge | :return_early
+  proved require kind.is_on_edges()
   proved require every at in exits { is_site(source, run, kind, at) }
   proved require identical(patch.source, source) and patch.only_cuts_edges()
   claim identical(patch.source, source) and patch.only_cuts_edges()
@@ -255,6 +267,7 @@ fn cut_edges(source: Verified, run: History?, kind: Kind, exits: [Site], edit pa
       :keep_major_edge => patch.take_edge(at, major_side(source, at))
       :keep_minor_edge => patch.take_edge(at, not major_side(source, at))
       :keep_last_edge => patch.take_edge(at, last_side(run, at) else panic("a site took a side"))
+      :return_truth => patch.return_condition(at)
       else => patch.return_early(at)
     }
   }

@@ -252,3 +252,21 @@ test "a chain is followed by way of the other type, and from a branch to its joi
     ["{start} branch %c, ^x, ^y / ^x: / jump ^z / ^y: / jump ^z / ^z: / ret %a"],
   )
 }
+
+test "a function of another type takes the place of the outermost one of its own" {
+  start = "func @f -> int / %a: int = call @g / ret %a / func @g -> int / %b: bool = call"
+  last = "func @k(%n: int) -> bool / ret true"
+  expect gives(
+    :call_directly,
+    "{start} @h / ret 1 / func @h -> bool / %c: bool = call @k(4) / ret %c / {last}",
+    ["{start} @k(4) / ret 1 / {last}"],
+  )
+}
+
+test "a function that returns a bool can return a branch's condition" {
+  fork = "%c: bool = lt %n, 1 / branch %c, ^x, ^y / ^x: / jump ^y / ^y: / ret"
+  expect gives(:return_truth, "func @f(%n: int) -> bool / {fork} true", [
+    "func @f(%n: int) -> bool / %c: bool = lt %n, 1 / ret %c",
+  ])
+  expect gives(:return_truth, "{head} {fork} 1", [])
+}

@@ -3,7 +3,8 @@ import ./bytecode { Operand, Position }
 import ./machine
 import ./verifier { Verified }
 
-// A call of a function. `outer` is the one that the first function called on the way to it.
+// A call of a function. `outer` is the first that was called on the way to it and that returns the
+// same type, which may be itself.
 pub data Entry { depth: Size, outer: Position }
 
 pub data History {
@@ -21,14 +22,19 @@ pub data History {
 pub fn of(source: Verified, steps: Size) -> History {
   code = source.program.code
   var history = History { last_values: code.map(_ => none), last_sides: code.map(_ => none) }
-  var outer: Position = 0
+
+  // The outermost call in progress of each type.
+  var outermost = List<Entry>()
   _ = machine.run(source, steps, event => match event {
     :prints(_) => {}
     :gives(at, value) => history.last_values[at] = value
     :takes(at, side) => history.last_sides[at] = side
     :calls(header, depth) => {
-      if depth == 1 { outer = header }
-      history.last_entries[header] = Entry { depth, outer }
+      outermost.retain(call => call.depth < depth)
+      outer = outermost.first_where(call => code[call.outer].yields == code[header].yields)?.outer
+      entry = Entry { depth, outer: outer else header }
+      if outer is none { outermost.push(entry) }
+      history.last_entries[header] = entry
     }
     :ties(at, number) => for index in code[at].start..code[at].end {
       history.last_ties[index] = number

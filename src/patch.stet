@@ -11,10 +11,11 @@ type Change =
   | keep
   | remove
   | replace(Operand)
-  | take_edge(Bool)  // on a branch
-  | return_early     // on a terminator
-  | merge            // on the header of a block
-  | bypass           // on the header of a block
+  | take_edge(Bool)   // on a branch
+  | return_early      // on a terminator
+  | return_condition  // on a branch
+  | merge             // on the header of a block
+  | bypass            // on the header of a block
 
 // A use of something that was removed and not replaced points here, which the verifier refuses.
 const missing = u32.max_value()
@@ -39,7 +40,7 @@ pub spec fn Patch.only_cuts_edges(self) -> Bool {
   every at, change in @changes {
     match change {
       :keep => true
-      :take_edge(_) => @source.program.code[at].op is :branch
+      :take_edge(_) | :return_condition => @source.program.code[at].op is :branch
       :return_early => @source.program.code[at].op is :jump | :branch
       else => false
     }
@@ -74,6 +75,9 @@ pub fn Patch.take_edge(edit self, branch: Int, condition: Bool) {
 
 // Turns a terminator into a return of 0 or false.
 pub fn Patch.return_early(edit self, terminator: Int) { @changes[terminator] = :return_early }
+
+// Turns a branch into a return of its condition. Its function has to return a bool.
+pub fn Patch.return_condition(edit self, branch: Int) { @changes[branch] = :return_condition }
 
 // Puts the block that a jump leads to in that jump's place. Nothing else may lead to the block.
 pub fn Patch.merge(edit self, jump: Int) {
@@ -143,7 +147,7 @@ pub fn Patch.apply(edit self) -> Program {
 // Returns the opcode and the operands that a terminator is left with.
 fn changed_exit(program: Program, at: Int, change: Change) -> (Op, [Operand]) {
   spec before = program.operands_at(at)
-  claim if change is :take_edge(_) and before.get(1) is some(:target(_)) {
+  claim if change is :take_edge(_) | :return_condition and before.get(1) is some(:target(_)) {
     result.1.size < before.size and references_in(result.1) < references_in(before)
   }
 
@@ -153,6 +157,7 @@ fn changed_exit(program: Program, at: Int, change: Change) -> (Op, [Operand]) {
   match change {
     :take_edge(condition) => (:jump, program.edge(at, condition))
     :return_early => (:ret, [])
+    :return_condition => (:ret, program.operands_of(at)[..1])
     else => (program.code[at].op, program.operands_of(at))
   }
 }

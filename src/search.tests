@@ -292,3 +292,11 @@ test "a chain of calls shrinks, whatever its functions return" (
     """
   check_shrinks(samples.verified("{top} / {chain}"), :peephole)
 }
+
+test "a chain shrinks though the call that goes wrong isn't its last" {
+  top = """
+    func @main -> int / %r0: int = call @f0(7) / print %r0 / %r1: int = call @f0(9) / print %r1
+    ret 0
+    """
+  check_shrinks(samples.verified("{top} / {chains.answering(100, _ => :int)}"), :peephole)
+}

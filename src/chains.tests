@@ -75,15 +75,25 @@ pub table Answer | yes: Str | no: Str | check: Str {
   bool           | "true"   | "false" | "copy %r"
 }
 
+// Ways for `peephole` to turn %ok false just if %x is #. In the last, # + 1 has a harmless tie.
+pub table Fault | code: Str {
+  ties          | "%less: bool = lt %x, # / %ok: bool = not %less"
+  wraps         | "%d: int = sub %x, # / %s: int = mul %d, %d / %a: int = sub 32768, %s / {checks_product}"
+  ties_as_often | "{checks_next} / %less: bool = lt %x, # / %ok: bool = not %less"
+}
+
+const checks_product = "%m: int = mul %a, 65536 / %q: int = div %m, 65536 / %ok: bool = lt %q, 0"
+const checks_next = "%before: int = sub %x, 1 / %is_next: bool = eq %before, #"
+
 // The functions from @f0 on. Each adds 3, calls the next, and branches on its answer. The last one
 // only goes wrong if the first was given 7.
-pub fn answering(length: Int, answer_of: fn(Int) -> Answer) -> Text {
+pub fn answering(length: Int, fault: Fault, answer_of: fn(Int) -> Answer) -> Text {
   functions = List.filled_by(length + 1, index => {
     (own, next) = (answer_of(index), answer_of(index + 1))
     decides = if index < length {
       "%y: int = add %x, 3 / %r: {next.name} = call @f{index + 1}(%y) / %ok: bool = {next.check}"
     } else {
-      "%less: bool = lt %x, {7 + 3 * length} / %ok: bool = not %less"
+      fault.code.replace("#", "{7 + 3 * length}")
     }
 
     """
@@ -96,3 +106,29 @@ pub fn answering(length: Int, answer_of: fn(Int) -> Answer) -> Text {
 }
 
 pub type Answers = List<Answer> where it.size > 0
+
+pub type Caller = in_a_row | in_a_loop | in_a_helper
+
+// Calls @f0 with each number from `first` to `last`, and prints each answer.
+pub fn calling(caller: Caller, answer: Answer, first: Int, last: Int) -> Text {
+  shows = """
+    %r#: {answer.name} = call @f0(%i) / %ok#: bool = {answer.check.replace("%r", "%r#")}
+    %n#: int = select %ok#, 1, 0 / print %n#
+    """
+  calls = List.filled_by(last - first + 1, index => {
+    shows.replace("#", "{index}").replace("%i", "{first + index}")
+  })
+
+  match caller {
+    :in_a_row => "func @main -> int / {calls.join(" / ")} / ret 0"
+    :in_a_loop => """
+      func @main -> int / jump ^loop({first}) / ^loop(%i: int): / {shows.replace("#", "")}
+      %j: int = add %i, 1 / %done: bool = lt {last}, %j / branch %done, ^out, ^loop(%j)
+      ^out: / ret 0
+      """
+    :in_a_helper => """
+      func @main -> int / %r: int = call @helper / ret %r
+      func @helper -> int / {calls.join(" / ")} / ret 0
+      """
+  }
+}

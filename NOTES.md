@@ -30,7 +30,7 @@
 - While a crash or bad output is shrunk, no candidate is run. So `-v` says "no failure" of one that has wrong code.
 - The value that a result or a parameter last had is the last that it was given, in any call, in the run of the program before the pass. One that was never given any has none. That run isn't a test.
 - The value before a result in its chain is the input of its type that has the most instructions behind it, wherever that's written. It may be reached by way of the other type, and a block's parameter takes in its arguments and the conditions that choose between them. `forward_chain` leaves a chain's first step alone.
-- `call_directly` takes the place of the outermost function on the way that returns the same type. Of several sites in one test, only the one whose last call was deepest is cut.
+- `call_directly` and `call_at_corner` take the place of the outermost function on the way that returns the same type. Of several sites in one test, only the one whose call was deepest is cut. `call_at_corner` repeats the last call in which a comparison tied or a product wrapped, unless that was its function's last.
 - `generate --runnable` needs `--blocks` of at least 3 for a loop and 5 for another branch, and two functions for a call.
 - `peephole` only matches a constant that's written as the second input, so it leaves `mul 2, X` alone.
 - The first run of the pass, on the input, isn't charged to the budget. Nor is a candidate that was rejected before.

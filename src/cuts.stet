@@ -4,12 +4,12 @@
 // The cuts for wrong code are only available with the history of the program's run.
 import ./bytecode { Operand, Position, Program, Type }
 import ./constants
-import ./history { History }
+import ./history { Call, History }
 import ./lineage
 import ./offset
 import ./patch { Patch }
 import ./size
-import ./splice { Shortcut }
+import ./splice
 import ./verifier { Verified }
 import ./well_formed { has_one_way_in }
 
@@ -20,6 +20,7 @@ pub table Kind    | summary: Str {
   drop_uncalled   | "for wrong code, drop a function that was never called"
   tied_operand    | "for wrong code, use the number that a comparison's input had at its last tie"
   call_directly   | "for wrong code, repeat a function's last call without those that led to it"
+  call_at_corner  | "for wrong code, do so with an earlier call, where an instruction tied or wrapped"
   keep_last_edge  | "for wrong code, collapse a branch to the side that it last took"
   merge_function  | "for wrong code, merge a function that has one ret into its only call"
   last_value      | "for wrong code, use the value that a result or a parameter last had"
@@ -77,7 +78,8 @@ pub spec fn is_site(source: Verified, run: History?, kind: Kind, at: Int) -> Boo
     :forward_chain => has_result and lineage.later_steps(source).get(at) is some(some(_))
     :drop_uncalled => op is :func and is_uncalled(run, at)
     :keep_last_edge => op is :branch and last_side(run, at) is not none
-    :call_directly => op is :func and shortcut_to(program, run, at) is not none
+    :call_directly => op is :func and repeated_call(program, run, kind, at) is not none
+    :call_at_corner => repeated_call(program, run, kind, at) is not none
     :merge_function => run is not none and splice.mergeable_calls(source).get(at) is some(true)
     :last_value => has_result and run is some(seen) and seen.last_values.get(at) is some(some(_))
     :known_result => constants.known_values(source).get(at) is some(some(_))
@@ -137,7 +139,8 @@ pub fn sites(source: Verified, run: History?, kind: Kind) -> List<Site> {
         code[at].has_value() and is_step(program, run, earlier, at)
       :drop_uncalled => code[at].op is :func and is_uncalled(run, at)
       :keep_last_edge => code[at].op is :branch and last_side(run, at) is not none
-      :call_directly => code[at].op is :func and shortcut_to(program, run, at) is not none
+      :call_directly => code[at].op is :func and repeated_call(program, run, kind, at) is not none
+      :call_at_corner => repeated_call(program, run, kind, at) is not none
       :merge_function => is_mergeable[at]
       :last_value => code[at].has_value() and last_value(run, at) is not none
       :merge_block => code[at].op is :jump and source.block_at(goal_of(program, at)).incoming == 1
@@ -162,7 +165,7 @@ pub fn apply(source: Verified, run: History?, kind: Kind, chosen: [Site]) -> Pro
   program = source.program
   if kind.is_on_operands() { return simplify_operands(program, run, kind, chosen) }
   if kind is :merge_function { return splice.merge_calls(source, chosen) }
-  if kind is :call_directly { return call_deepest(source, run, chosen) }
+  if kind is :call_directly | :call_at_corner { return call_deepest(source, run, kind, chosen) }
   if kind is :add_difference | :add_along_chain {
     seen = run else panic("a site needs a run")
     return offset.skip_steps(source, seen, bases_for(source, kind), chosen)
@@ -179,8 +182,9 @@ pub fn apply(source: Verified, run: History?, kind: Kind, chosen: [Site]) -> Pro
     }
     :merge_block => merge_blocks(source, run, chosen, edit patch)
     :bypass_block => bypass_blocks(program, chosen, edit patch)
-    :merge_function | :call_directly | :add_difference | :add_along_chain | :tied_operand
-      | :zero_operand | :one_operand | :halve_operand => panic("these need no patch")
+    :merge_function | :call_directly | :call_at_corner | :add_difference | :add_along_chain
+      | :tied_operand | :zero_operand | :one_operand | :halve_operand =>
+        panic("these need no patch")
   }
 
   prove kind.is_on_edges()
@@ -199,7 +203,7 @@ spec fn Kind.is_on_edges(self) -> Bool {
 
 pub fn Kind.is_for_wrong_code(self) -> Bool {
   self is :drop_uncalled | :tied_operand | :call_directly | :keep_last_edge | :add_difference
-    | :add_along_chain | :merge_function | :last_value | :return_truth
+    | :add_along_chain | :merge_function | :last_value | :return_truth | :call_at_corner
 }
 
 fn last_value(run: History?, at: Int) -> Operand? { (try run).last_values[at] }
@@ -233,14 +237,25 @@ fn bases_for(source: Verified, kind: Kind) -> List<Position?> {
   }
 }
 
-fn shortcut_to(program: Program, run: History?, function: Int) -> Shortcut? {
-  splice.shortcut_to(program, try run, function)
+// Returns the call that this kind of cut would make directly. A function's last call is left to
+// `call_directly`.
+fn repeated_call(program: Program, run: History?, kind: Kind, at: Int) -> Frozen<Call>? {
+  seen = try run
+  call = if kind is :call_directly {
+    Frozen.of(try seen.last_call(program, at))
+  } else {
+    earlier = try seen.corner_calls.get(at)
+    if seen.last_entries.get(earlier.entry.function) == earlier.entry { return none }
+    earlier
+  }
+
+  if splice.has_shortcut(call.entry) { call } else { none }
 }
 
-// Of the chosen functions, only the one whose last call was deepest is called directly.
-fn call_deepest(source: Verified, run: History?, functions: [Site]) -> Program {
-  shortcuts = functions.filter_map(function => shortcut_to(source.program, run, function))
-  deepest = shortcuts.max_by(shortcut => shortcut.depth) else panic("a site has a shortcut")
+// Of the chosen sites, only the one whose call was deepest is cut.
+fn call_deepest(source: Verified, run: History?, kind: Kind, chosen: [Site]) -> Program {
+  calls = chosen.filter_map(at => repeated_call(source.program, run, kind, at))
+  deepest = calls.max_by(call => call.entry.depth) else panic("a site has a call")
   splice.take_shortcut(source, deepest)
 }
 

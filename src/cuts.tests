@@ -270,3 +270,15 @@ test "a function that returns a bool can return a branch's condition" {
   ])
   expect gives(:return_truth, "{head} {fork} 1", [])
 }
+
+test "an earlier call can be made directly, if it met a tie or a product that wrapped" {
+  last = "func @h(%n: int) -> int / %c: bool = lt %n, 6 / %p: int = mul %n, %n / ret %p"
+  top = "func @f -> int / %a: int = call @g(1) / %b: int = call @g(50000) / %c: int = call @g(2)"
+  between = "func @g(%n: int) -> int / %m: int = add %n, 5 / %a: int = call @h(%m) / ret %a"
+  direct = "func @f -> int / %a: int = call @h(#) / %b: int = call @h(#) / %c: int = call @h(#)"
+  expect gives(:call_at_corner, "{top} / ret 0 / {between} / {last}", [
+    "{direct.replace("#", "6")} / ret 0 / {last}",
+    "{direct.replace("#", "50005")} / ret 0 / {last}",
+  ])
+  expect gives(:call_at_corner, "{head} %a: int = call @g(1) / ret 0 / {between} / {last}", [])
+}

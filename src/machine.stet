@@ -24,6 +24,7 @@ pub type Event =
   | calls(Position, depth: Size)  // a function, and then this many calls are in progress
   | takes(Position, Bool)         // a side of a branch
   | ties(Position, i32)           // the two inputs of a comparison, which are both this
+  | wraps(Position)               // a product
 
 // A value, and the depth of the call that gave it.
 data Slot { value: Operand = :int(0), depth: Size = 0 }
@@ -119,6 +120,7 @@ pub fn run<E>(source: Verified, steps: Size, observe: fn(Event) fails E) -> Outc
           observe(:ties(u32(at), left))
         }
 
+        if op is :multiply and overflows(inputs) { observe(:wraps(u32(at))) }
         given = constants.evaluate(op, inputs)
         if given is none { return :divides_by_zero }
       }
@@ -133,6 +135,10 @@ pub fn run<E>(source: Verified, steps: Size, observe: fn(Event) fails E) -> Outc
   }
 
   :runs_out_of_steps
+}
+
+fn overflows(factors: [Operand]) -> Bool {
+  factors is [:int(left), :int(right)] and i32.of(Int(left) * Int(right)) is none
 }
 
 // Where each branch's edge for false starts among its operands. Looking for that at each step would

@@ -1,40 +1,30 @@
 // Two ways to shorten a chain of calls. Dropping a function won't do, since what's below it would
 // no longer run.
 import ./bytecode { Operand, Position, Program }
-import ./history { History }
+import ./history { Call, Entry }
 import ./patch { Patch }
 import ./verifier { Verified }
 
-// The operands of a call, which can take the place of each call of the function `outer`.
-pub data Shortcut { outer: Position, depth: Size, call: List<Operand> }
+// Whether this call can be made again without the calls that led to it.
+pub fn has_shortcut(entry: Entry) -> Bool { entry.outer != 0 and entry.outer != entry.function }
 
-// Returns a way to make a function's last call again, without the calls that led to it.
-pub fn shortcut_to(program: Program, run: History, function: Int) -> Shortcut? {
-  entry = try run.last_entries.get(function)
-  if entry.outer == 0 or entry.outer == function { return none }
-  if program.code[entry.outer].yields != program.code[function].yields { return none }
-  var call: List<Operand> = [:target(u32(function))]
-  for index in 1..=program.parameter_count(function) {
-    call.push(try run.last_values[function + index])
-  }
-
-  Shortcut { outer: entry.outer, depth: entry.depth, call }
-}
-
-// Drops the outer function. Those between are left for other cuts.
-pub fn take_shortcut(source: Verified, shortcut: Shortcut) -> Program {
-  require source.block_at(shortcut.outer).function == shortcut.outer
+// Drops the outer function, and makes this call in place of each of its own. The functions between
+// are left for other cuts.
+pub fn take_shortcut(source: Verified, call: Call) -> Program {
+  require source.block_at(call.entry.outer).function == call.entry.outer
   claim result.code.size < source.program.code.size
 
   program = source.program
-  outer = shortcut.outer
+  outer = call.entry.outer
+  var shortcut: List<Operand> = [:target(call.entry.function)]
+  shortcut.extend(call.arguments)
   var out = Program.new(), positions = List.filled(program.code.size, u32(0))
   for at, instruction in program.code {
     invariant out.code.size <= at - Int(outer < at)
 
     if source.block_at(at).function == outer { continue }
     is_redirected = instruction.op is :call and callee_of(program, at) == outer
-    operands = if is_redirected { shortcut.call[..] } else { program.operands_of(at) }
+    operands = if is_redirected { shortcut[..] } else { program.operands_of(at) }
     positions[at] = out.add(instruction.op, instruction.yields, operands)
   }
 

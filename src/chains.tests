@@ -82,18 +82,24 @@ pub table Fault | code: Str {
   ties_as_often | "{checks_next} / %less: bool = lt %x, # / %ok: bool = not %less"
 }
 
+// Here every call meets the fault, and just that one shows it.
+pub const mostly_hidden = """
+  %less: bool = lt %x, %x / %same: bool = not %less / %d: int = sub %x, #
+  %picked: int = select %same, 1, %d / %bad: bool = eq %picked, 0 / %ok: bool = not %bad
+  """
+
 const checks_product = "%m: int = mul %a, 65536 / %q: int = div %m, 65536 / %ok: bool = lt %q, 0"
 const checks_next = "%before: int = sub %x, 1 / %is_next: bool = eq %before, #"
 
 // The functions from @f0 on. Each adds 3, calls the next, and branches on its answer. The last one
 // only goes wrong if the first was given 7.
-pub fn answering(length: Int, fault: Fault, answer_of: fn(Int) -> Answer) -> Text {
+pub fn answering(length: Int, fault: Str, answer_of: fn(Int) -> Answer) -> Text {
   functions = List.filled_by(length + 1, index => {
     (own, next) = (answer_of(index), answer_of(index + 1))
     decides = if index < length {
       "%y: int = add %x, 3 / %r: {next.name} = call @f{index + 1}(%y) / %ok: bool = {next.check}"
     } else {
-      fault.code.replace("#", "{7 + 3 * length}")
+      fault.replace("#", "{7 + 3 * length}")
     }
 
     """

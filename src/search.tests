@@ -271,7 +271,8 @@ test "a wrong truth value's chain shrinks, however it's passed on" (
 
 test "a chain of bool functions under an int function shrinks" {
   top = "func @main -> int / %r: int = call @f0(7) / print %r / ret 0"
-  chain = chains.answering(100, :ties, index => if index == 0 { :int } else { :bool })
+  chain =
+    chains.answering(100, chains.Fault.ties.code, index => if index == 0 { :int } else { :bool })
   check_shrinks(samples.verified("{top} / {chain}"), :peephole)
 }
 
@@ -282,7 +283,7 @@ test "a chain of calls shrinks, whatever its functions return" (
 ) {
   set_time_limit(120s)
   length = 100
-  chain = chains.answering(length, :ties, index => {
+  chain = chains.answering(length, chains.Fault.ties.code, index => {
     answers[if takes_turns { index % answers.size } else { index * answers.size / (length + 2) }]
   })
 
@@ -298,7 +299,10 @@ test "a chain shrinks though the call that goes wrong isn't its last" {
     func @main -> int / %r0: int = call @f0(7) / print %r0 / %r1: int = call @f0(9) / print %r1
     ret 0
     """
-  check_shrinks(samples.verified("{top} / {chains.answering(100, :ties, _ => :int)}"), :peephole)
+  check_shrinks(
+    samples.verified("{top} / {chains.answering(100, chains.Fault.ties.code, _ => :int)}"),
+    :peephole,
+  )
 }
 
 type CallCount = Int where 0 <= it <= 10
@@ -312,6 +316,19 @@ test "a chain of calls shrinks, whichever of its calls goes wrong" (
 ) {
   set_time_limit(120s)
   top = chains.calling(caller, answers[0], 7 - earlier, 7 + later)
-  chain = chains.answering(100, fault, index => answers[index % answers.size])
+  chain = chains.answering(100, fault.code, index => answers[index % answers.size])
+  check_shrinks(samples.verified("{top} / {chain}"), :peephole)
+}
+
+test "it shrinks too if all its calls meet the fault, and only one shows it" (
+  earlier: CallCount,
+  later: CallCount,
+  is_in_helper: Bool,
+  answers: chains.Answers,
+) {
+  set_time_limit(120s)
+  caller: chains.Caller = if is_in_helper { :in_a_helper } else { :in_a_row }
+  top = chains.calling(caller, answers[0], 7 - earlier, 7 + later)
+  chain = chains.answering(100, chains.mostly_hidden, index => answers[index % answers.size])
   check_shrinks(samples.verified("{top} / {chain}"), :peephole)
 }

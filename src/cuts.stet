@@ -19,6 +19,7 @@ pub table Kind    | summary: Str {
   drop_function   | "drop a function, and use 0 or false for its calls"
   drop_uncalled   | "for wrong code, drop a function that was never called"
   tied_operand    | "for wrong code, use the number that a comparison's input had at its last tie"
+  drop_outer_call | "for wrong code, use the last answer of one of several outermost calls"
   call_directly   | "for wrong code, repeat a function's last call without those that led to it"
   call_at_corner  | "for wrong code, do so with an earlier call, where an instruction tied or wrapped"
   keep_last_edge  | "for wrong code, collapse a branch to the side that it last took"
@@ -76,6 +77,7 @@ pub spec fn is_site(source: Verified, run: History?, kind: Kind, at: Int) -> Boo
     :add_difference => has_result and is_step(program, run, offset.first_inputs(program), at)
     :add_along_chain => has_result and is_step(program, run, lineage.earlier_values(source), at)
     :forward_chain => has_result and lineage.later_steps(source).get(at) is some(some(_))
+    :drop_outer_call => has_result and splice.outer_answers(source, run).get(at) is some(some(_))
     :drop_uncalled => op is :func and is_uncalled(run, at)
     :keep_last_edge => op is :branch and last_side(run, at) is not none
     :call_directly => op is :func and repeated_call(program, run, kind, at) is not none
@@ -117,7 +119,7 @@ pub fn sites(source: Verified, run: History?, kind: Kind) -> List<Site> {
   program = source.program
   code = program.code
   count = if kind.is_on_operands() { program.operands.size } else { code.size }
-  substitutes = substitutes_for(source, kind)
+  substitutes = substitutes_for(source, run, kind)
   earlier = bases_for(source, kind)
   is_mergeable = if kind is :merge_function { splice.mergeable_calls(source) } else { [] }
   var found = List<Site>()
@@ -133,7 +135,7 @@ pub fn sites(source: Verified, run: History?, kind: Kind) -> List<Site> {
       :return_truth => code[at].op is :branch and returns_bool(source, at)
       :zero_result => code[at].has_value() or code[at].op is :print
       :known_result => substitutes[at] is not none
-      :forward_chain => code[at].has_value() and substitutes[at] is not none
+      :forward_chain | :drop_outer_call => code[at].has_value() and substitutes[at] is not none
       :one_result => code[at].has_value()
       :add_difference | :add_along_chain =>
         code[at].has_value() and is_step(program, run, earlier, at)
@@ -176,8 +178,8 @@ pub fn apply(source: Verified, run: History?, kind: Kind, chosen: [Site]) -> Pro
     :drop_function | :drop_uncalled => drop_functions(program, chosen, edit patch)
     :keep_major_edge | :keep_minor_edge | :keep_last_edge | :return_early | :return_truth =>
       cut_edges(source, run, kind, chosen, edit patch)
-    :zero_result | :one_result | :known_result | :last_value | :forward_chain | :forward_first
-        | :forward_second | :forward_third => {
+    :zero_result | :one_result | :known_result | :last_value | :forward_chain | :drop_outer_call
+        | :forward_first | :forward_second | :forward_third => {
       replace_results(source, run, kind, chosen, edit patch)
     }
     :merge_block => merge_blocks(source, run, chosen, edit patch)
@@ -204,6 +206,7 @@ spec fn Kind.is_on_edges(self) -> Bool {
 pub fn Kind.is_for_wrong_code(self) -> Bool {
   self is :drop_uncalled | :tied_operand | :call_directly | :keep_last_edge | :add_difference
     | :add_along_chain | :merge_function | :last_value | :return_truth | :call_at_corner
+    | :drop_outer_call
 }
 
 fn last_value(run: History?, at: Int) -> Operand? { (try run).last_values[at] }
@@ -220,10 +223,11 @@ fn is_step(program: Program, run: History?, earlier: [Position?], at: Int) -> Bo
 }
 
 // What each result would be replaced with, for the kinds that take the whole program to say.
-fn substitutes_for(source: Verified, kind: Kind) -> List<Operand?> {
+fn substitutes_for(source: Verified, run: History?, kind: Kind) -> List<Operand?> {
   match kind {
     :known_result => constants.known_values(source)
     :forward_chain => lineage.later_steps(source)
+    :drop_outer_call => splice.outer_answers(source, run)
     else => []
   }
 }
@@ -292,12 +296,13 @@ fn replace_results(source: Verified, run: History?, kind: Kind, chosen: [Site], 
   claim identical(patch.source, old patch.source) and every at in chosen { patch.changes_at(at) }
 
   program = source.program
-  substitutes = substitutes_for(source, kind)
+  substitutes = substitutes_for(source, run, kind)
   for at in chosen {
     substitute = match kind {
       :zero_result => bytecode.zero(program.code[at].yields)
       :one_result => one(program.code[at].yields)
-      :known_result | :forward_chain => substitutes[at] else panic("a site has a substitute")
+      :known_result | :forward_chain | :drop_outer_call =>
+        substitutes[at] else panic("a site has a substitute")
       :last_value => last_value(run, at) else panic("a site has had a value")
       else => forwarded(program, at, kind) else panic("a site has such an input")
     }

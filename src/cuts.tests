@@ -282,3 +282,18 @@ test "an earlier call can be made directly, if it met a tie or a product that wr
   ])
   expect gives(:call_at_corner, "{head} %a: int = call @g(1) / ret 0 / {between} / {last}", [])
 }
+
+test "one of the outermost calls can be dropped, if there are several" {
+  top = "func @f -> int / %a: int = call @g / ret %a / func @g -> int /"
+  below = """
+    func @h(%n: int) -> int / %a: int = call @k / %b: int = call @k / ret %n / func @k -> int / ret 0
+    """
+  expect gives(
+    :drop_outer_call,
+    "{top} %a: int = call @h(4) / %b: int = call @h(5) / ret %a / {below}",
+    [
+      "{top} %b: int = call @h(5) / ret 4 / {below}",
+      "{top} %a: int = call @h(4) / ret %a / {below}",
+    ],
+  )
+}

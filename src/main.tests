@@ -424,6 +424,18 @@ test "a folder that can't be made or written to is found before any test" with s
   })
 }
 
+test "--keep leaves a folder named whittle-trial alone" with scenarios {
+  with_tool(() => {
+    write_file("zero.w", has_spare)
+    write_file("kept/whittle-trial/notes", "my own notes\n")
+    reduced = run_command("reduce zero.w --pass fold --keep kept")
+    expect reduced.stderr.contains("minimal")
+    expect reduced.exit_code == 0 and reduced.stdout == tiny_division
+    expect files_in("kept") == ["kept/4.w", "kept/6.w", "kept/whittle-trial/notes"]
+    expect read_file("kept/whittle-trial/notes") == "my own notes\n"
+  })
+}
+
 test "a save that fails stops the search, and what was kept stays" with scenarios {
   with_tool(() => {
     write_file("kept/4.w/other", "")

@@ -103,6 +103,21 @@ code=0
 [ "$code" = 2 ]
 cmp big runs/first/other
 
+# Whatever else is in the folder makes no difference and is left alone, even under the names that
+# whittle would try the folder with.
+"$PROGRAM" reduce big --pass cse --keep empty > plain 2>&1
+for make in mkdir mkfifo 'cp ../big' 'ln -s ../big' 'ln -s nowhere' 'ln -s .'; do
+  mkdir mine
+  for name in whittle-trial whittle-trial-1 whittle-trial-2 .whittle-trial notes; do
+    (cd mine && $make "$name")
+  done
+  ls -Ail mine | sed 1d > listing
+  "$PROGRAM" reduce big --pass cse --keep mine 2>&1 | diff plain -
+  for file in $(ls empty); do cmp "empty/$file" "mine/$file"; rm "mine/$file"; done
+  ls -Ail mine | sed 1d | diff listing -
+  rm -r mine
+done
+
 # No test is spent if the folder can't be made or written to.
 for folder in big big/kept dangling loop /proc/kept /proc/sys; do
   code=0

@@ -1,6 +1,7 @@
 // The command line. Only this module reads or writes anything.
 import cli
 import file_changes
+import file_details
 import io
 import system
 import ./assembly
@@ -189,6 +190,7 @@ fn refuse_overwriting(file: cli.FileOrDash, out: cli.File?) {
 fn prepare_folder(folder: Path) {
   claim file_changes.save_by_writer never returned _
   claim never uses files except [
+    files.read,
     io.make_folders,
     file_changes.save_by_writer,
     file_changes.Writer.add,
@@ -196,12 +198,22 @@ fn prepare_folder(folder: Path) {
   ]
 
   io.make_folders(folder)
-  file_changes.save_by_writer("{folder}/whittle-trial", out => {
+  file_changes.save_by_writer(unused_path(folder), out => {
     out.add([0])  // A full disk may still have room for an empty file.
     out.flush()
     fail Abandoned {}
   }) catch e {
     if e is io.Error(error) { fail io.error(folder, error.reason) }
+  }
+}
+
+// A save can fail because of what already has its name, which says nothing about the folder.
+fn unused_path(folder: Path) -> Path {
+  var number = 1
+  loop {
+    path: Path = "{folder}/whittle-trial-{number}"
+    if file_details.metadata(path, follow: false) is none { return path }
+    number += 1
   }
 }
 

@@ -126,3 +126,15 @@ for folder in big big/kept dangling loop /proc/kept /proc/sys; do
   grep -q "$folder" err
   if grep -E '^(cse:|test )' err; then exit 1; fi
 done
+
+# Usage: climbs_from_nowhere FOLDER. It has to be refused with just this message.
+climbs_from_nowhere() {
+  code=0
+  "$PROGRAM" reduce big --pass cse --verbose --keep "$1" > err 2>&1 || code=$?
+  [ "$code" = 2 ]
+  echo "whittle: \"$1\": a folder before \"..\" doesn't exist" | diff - err
+  [ ! -e new ]
+  [ ! -e kept ]
+}
+
+climbs_from_nowhere new/../kept

@@ -124,7 +124,7 @@ for folder in big big/kept dangling loop /proc/kept /proc/sys; do
   "$PROGRAM" reduce big --pass cse --verbose --keep "$folder" 2> err || code=$?
   [ "$code" = 2 ]
   grep -q "$folder" err
-  if grep -E '^(cse:|test )' err; then exit 1; fi
+  if grep -E '^(cse:|test )|package.stet' err; then exit 1; fi
 done
 
 # Usage: climbs_from_nowhere FOLDER. It has to be refused with just this message.
@@ -137,4 +137,15 @@ climbs_from_nowhere() {
   [ ! -e kept ]
 }
 
-climbs_from_nowhere new/../kept
+for folder in new/../kept new/../kept/ ./new//.././kept new/../folder new/sub/../../kept new/.. \
+    folder/../new/../kept folder/new/../../kept dangling/../kept "$PWD/new/../kept"; do
+  climbs_from_nowhere "$folder"
+done
+
+# From a folder that exists, ".." leads where the system says.
+mkdir folder/sub
+ln -s folder/sub below
+for folder in folder/../a folder/../b/c/d below/../e below/.. "$PWD/folder/../f/"; do
+  "$PROGRAM" reduce big --pass cse --keep "$folder" 2>&1 | diff plain -
+  for file in $(ls empty); do cmp "empty/$file" "$folder/$file"; done
+done

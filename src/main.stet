@@ -187,24 +187,42 @@ fn refuse_overwriting(file: cli.FileOrDash, out: cli.File?) {
 }
 
 // Makes the folder, and fails if it can't be written to, by starting a save and abandoning it.
-fn prepare_folder(folder: Path) {
+fn prepare_folder(folder: cli.File) {
   claim file_changes.save_by_writer never returned _
   claim never uses files except [
     files.read,
+    file_details.make_folder,
     io.make_folders,
     file_changes.save_by_writer,
     file_changes.Writer.add,
     file_changes.Writer.flush,
   ]
 
-  io.make_folders(folder)
-  file_changes.save_by_writer(unused_path(folder), out => {
+  make_folders(folder)
+  file_changes.save_by_writer(unused_path(folder.path()), out => {
     out.add([0])  // A full disk may still have room for an empty file.
     out.flush()
     fail Abandoned {}
   }) catch e {
-    if e is io.Error(error) { fail io.error(folder, error.reason) }
+    if e is io.Error(error) { fail io.error(folder.path(), error.reason) }
   }
+}
+
+// A path such as new/../kept leads nowhere if there's no new, so the limits allow nothing near it.
+// `io.make_folders` would look above it and be denied, so this first tries the path itself.
+fn make_folders(named: cli.File) {
+  (folder, text) = (named.path(), named.text())
+  names = text.split('/').filter(name => name != "" and name != ".")
+  if names.last_items(2).has("..") and not io.exists(folder) {
+    file_details.make_folder(folder, 0o777) catch e {
+      // Any other failure is left for the next call to judge.
+      if e.reason is :missing {
+        fail Trouble { message: "\"{text}\": a folder before \"..\" doesn't exist" }
+      }
+    }
+  }
+
+  io.make_folders(folder)
 }
 
 // A save can fail because of what already has its name, which says nothing about the folder.
@@ -299,7 +317,7 @@ fn reduce(file: cli.FileOrDash, options: Reduce) -> u8 {
 
   refuse_overwriting(file, options.out)
   if options.keep is some(folder) {
-    prepare_folder(folder.path())
+    prepare_folder(folder)
 
     // A path such as new/../input leads nowhere until its folder is made.
     refuse_overwriting(file, options.out)

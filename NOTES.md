@@ -1,7 +1,6 @@
 # Notes
 
 ## Open questions
-- `--keep` replaces a file that has a candidate's name, but rule 6 says that the input is never changed. They clash in `reduce kept/52.w --keep kept`, if another candidate of 52 instructions is accepted. Rule 6 wins: that save fails, so the search stops with 2. Should it skip that save and go on?
 - `--keep new/../a/b`, with no `new` and several names after the `..`, is refused with 2 before any test, but still says that access is denied and names package.stet. Within its limits, whittle can't tell that from `old/../a/b`, which it can make, until it has tried. Should it refuse both plainly, or be allowed to read the folders on the way?
 
 ## Rules that must always hold

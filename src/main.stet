@@ -235,19 +235,22 @@ fn unused_path(folder: Path) -> Path {
   }
 }
 
+type Keeping = saved | skipped(name: Text)
+
 // The input may itself be a kept file, and then it mustn't be replaced.
-fn keep(candidate: Verified, folder: Path, is_binary: Bool, input: cli.FileOrDash) {
+fn keep(candidate: Verified, folder: Path, is_binary: Bool, input: cli.FileOrDash) -> Keeping {
   claim never uses files except [files.read, io.save]
   claim before io.save(saved, _, _) { io.is_same_file(input_of(input), saved) returned false }
-  claim if succeeds { io.save returned _ }
+  claim if succeeds and result is :saved { io.save returned _ }
+  claim if succeeds and result is :skipped(_) {
+    any io.is_same_file(read, _) returned true { identical(read, input_of(input)) }
+  }
 
   name = "{candidate.program.code.size}.{if is_binary { "wb" } else { "w" }}"
   path: Path = "{folder}/{name}"
-  if io.is_same_file(input_of(input), path) {
-    fail Trouble { message: "keeping {name} would overwrite the input, so --keep another folder" }
-  }
-
+  if io.is_same_file(input_of(input), path) { return :skipped(name) }
   io.save(path, contents_of(candidate, is_binary))
+  :saved
 }
 
 fn reduce(file: cli.FileOrDash, options: Reduce) -> u8 {
@@ -333,6 +336,7 @@ fn reduce(file: cli.FileOrDash, options: Reduce) -> u8 {
   }
 
   io.print_error("{options.pass.name}: {search.error.message()}")
+  var has_skipped = false
   ending = search.reduce(trial => {
     // Just the accepted candidates are kept, and the search can't go on without that.
     claim before keep(candidate, folder, is_binary, source) {
@@ -347,7 +351,11 @@ fn reduce(file: cli.FileOrDash, options: Reduce) -> u8 {
 
     if options.verbose { report_trial(trial) }
     if trial.is_accepted and options.keep is some(folder) {
-      keep(trial.candidate, folder.path(), options.binary, file)
+      keeping = keep(trial.candidate, folder.path(), options.binary, file)
+      if keeping is :skipped(name) and not has_skipped {
+        io.print_error("whittle: skipped keeping {name}, since that would overwrite the input")
+        has_skipped = true
+      }
     }
   })
 

@@ -452,10 +452,35 @@ test "a search can go on from a kept file, but never replaces it" with scenarios
     write_file("kept/8.w", has_spare)
     expect run_command("reduce kept/8.w -p fold --keep kept").stdout == tiny_division
     write_file("kept/4.w", has_spare)
-    stopped = run_command("reduce kept/4.w -p fold --keep ./kept")
-    expect stopped.exit_code == 2 and stopped.stdout == ""
-    expect stopped.stderr.contains("keeping 4.w would overwrite the input")
+    write_file("kept/6.w", "left from another day\n")
+    reduced = run_command("reduce kept/4.w -p fold --keep ./kept")
+    expect reduced.exit_code == 0 and reduced.stdout == tiny_division
+    expect reduced.stderr.count(skipped) == 1
     expect read_file("kept/4.w") == has_spare and read_file("kept/8.w") == has_spare
+    expect read_file("kept/6.w") == without_spare
+  })
+}
+
+const skipped = "whittle: skipped keeping 4.w, since that would overwrite the input\n"
+
+test "skipped saves are reported once, and change nothing else" with scenarios {
+  with_tool(() => {
+    input = "func @main() -> int\n  %z: int = sub 5, 5\n  %q: int = div 9, %z\n  ret %q\n"
+    write_file("kept/4.w", input)
+    command = "reduce kept/4.w --pass fold -v{each("", " --budget 15")}"
+    plain = run_command(command)
+    reduced = run_command("{command} --keep kept")
+    expect plain.stderr.count("leaves 4: accepted") > 1 and reduced.stderr.count(skipped) == 1
+    expect CommandResult { ..reduced, stderr: reduced.stderr.replace(skipped, "") } == plain
+    expect files_in("kept") == ["kept/4.w"] and read_file("kept/4.w") == input
+  })
+}
+
+test "the candidates after a skipped one are kept" with scenarios {
+  with_tool(() => {
+    write_file("kept/6.w", has_spare)
+    expect run_command("reduce kept/6.w -p fold --keep kept").stderr.contains("skipped keeping 6.w")
+    expect read_file("kept/6.w") == has_spare and read_file("kept/4.w") == tiny_division
   })
 }
 

@@ -90,10 +90,12 @@ last=runs/first/$(ls -A runs/first | sort -n | head -n 1)
 cmp tiny "$last"
 cp big "$last"
 ln -s "$last" latest
-refuses reduce "$last" --pass cse --keep runs/first
-refuses reduce latest --pass cse --keep runs/first
-refuses reduce - --pass cse --keep runs/first < "$last"
-cmp big "$last"
+for input in "$last" latest -; do
+  "$PROGRAM" reduce "$input" --pass cse --keep runs/first < "$last" > example 2> err
+  cmp tiny example
+  [ "$(grep -c 'skipped .* would overwrite the input' err)" = 1 ]
+  cmp big "$last"
+done
 
 # Nor is a link in the folder a way to write over another file.
 mv "$last" runs/first/other

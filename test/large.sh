@@ -1,6 +1,6 @@
 #!/bin/sh
 # Reduces programs of about a million instructions. In the first three, just one place makes the
-# pass fail. It ends with two cases of wrong code, whose examples have to return.
+# pass fail. Then come two cases of wrong code, whose examples have to return, and long chains.
 set -eu
 
 # Usage: shrinks FILE PASS INSTRUCTIONS. The result has to be minimal, within 1,000 tests.
@@ -79,3 +79,68 @@ awk 'BEGIN {
 }' > chain
 shrinks chain peephole 12
 "$PROGRAM" exec tiny > /dev/null
+
+# Usage: steps COUNT START END STEP... Each step is one of those given, in no pattern. In it, # is
+# its number, and < is the number before.
+steps() {
+  awk 'BEGIN {
+    print ARGV[2]
+    for (i = 0; i <= ARGV[1]; i++) {
+      state = (state * 75 + 74) % 65537
+      step = ARGV[i == ARGV[1] ? 3 : 4 + state % (ARGC - 4)]
+      gsub("<", i, step)
+      gsub("#", i + 1, step)
+      print step
+    }
+  }' "$@" | tr / '\n'
+}
+
+goes_wrong='func @main(%n: int) -> int / %less: bool = lt %n, 0 / %ok0: bool = not %less
+  %x0: int = select %ok0, 1, 2'
+
+steps 30000 "$goes_wrong" '%r: int = select %ok<, 1, 0 / ret %r' \
+  'branch %ok<, ^t#, ^j#(false) / ^t#: / %c#: bool = lt %n, # / jump ^j#(%c#) / ^j#(%ok#: bool):' \
+  > checks
+shrinks checks peephole 20
+
+steps 30000 "$goes_wrong" 'ret %x<' '%c#: bool = eq %x<, 1 / %x#: int = select %c#, 1, 0' > flag
+shrinks flag peephole 20
+
+steps 90000 "$goes_wrong" 'ret %x<' '%t#: int = mul #, # / %x#: int = add %x<, %t#' \
+  '%t#: int = mul #, # / %x#: int = add %t#, %x<' > sum
+shrinks sum peephole 20
+
+steps 90000 'func @main(%n: int) -> bool / %x0: bool = eq %n, %n' 'ret %x<' \
+  '%x#: bool = select true, %x<, false' '%x#: bool = select false, false, %x<' > selects
+shrinks selects fold 20
+
+# Usage: calls TYPE ARGUMENTS. Each of 30,000 functions adds 3, calls the next and branches on its
+# answer, which has this type. Only a call with 7 goes wrong.
+calls() {
+  awk -v type="$1" -v arguments="$2" 'BEGIN {
+    print "func @main() -> int"
+    for (k = 1; k <= split(arguments, argument); k++) {
+      printf "%%r%d: int = call @f0(%d)\nprint %%r%d\n", k, argument[k], k
+    }
+    print "ret 0"
+    for (i = 0; i <= 30000; i++) {
+      own = i ? type : "int"
+      printf "func @f%d(%%x: int) -> %s\n", i, own
+      if (i == 30000) {
+        print "%less: bool = lt %x, 90007\n%ok: bool = not %less"
+      } else {
+        printf "%%y: int = add %%x, 3\n%%r: %s = call @f%d(%%y)\n", type, i + 1
+        print "%ok: bool = " (type == "int" ? "eq %r, 1" : "copy %r")
+      }
+      print "branch %ok, ^yes, ^no\n^yes:\nret " (own == "int" ? 1 : "true")
+      print "^no:\nret " (own == "int" ? 0 : "false")
+    }
+  }'
+}
+
+for type in int bool; do
+  for arguments in 7 '7 9' '5 7 9'; do
+    calls "$type" "$arguments" > called
+    shrinks called peephole 20
+  done
+done

@@ -83,14 +83,19 @@ shrinks chain peephole 12
 # Usage: steps COUNT START END STEP... Each step is one of those given, in no pattern. In it, # is
 # its number, and < is the number before.
 steps() {
-  awk 'BEGIN {
+  # In mawk, gsub gets slower with each new replacement.
+  awk 'function fill(text, mark, number,    parts, count, k) {
+    count = split(text, parts, mark)
+    text = parts[1]
+    for (k = 2; k <= count; k++) text = text number parts[k]
+    return text
+  }
+  BEGIN {
     print ARGV[2]
     for (i = 0; i <= ARGV[1]; i++) {
       state = (state * 75 + 74) % 65537
       step = ARGV[i == ARGV[1] ? 3 : 4 + state % (ARGC - 4)]
-      gsub("<", i, step)
-      gsub("#", i + 1, step)
-      print step
+      print fill(fill(step, "<", i), "#", i + 1)
     }
   }' "$@" | tr / '\n'
 }

@@ -81,7 +81,8 @@ pub spec fn is_site(source: Verified, run: History?, kind: Kind, at: Int) -> Boo
     :drop_uncalled => op is :func and is_uncalled(run, at)
     :keep_last_edge => op is :branch and last_side(run, at) is not none
     :call_directly => op is :func and repeated_call(program, run, kind, at) is not none
-    :call_at_corner => repeated_call(program, run, kind, at) is not none
+    :call_at_corner =>
+      op is :equal | :less | :multiply and repeated_call(program, run, kind, at) is not none
     :merge_function => run is not none and splice.mergeable_calls(source).get(at) is some(true)
     :last_value => has_result and run is some(seen) and seen.last_values.get(at) is some(some(_))
     :known_result => constants.known_values(source).get(at) is some(some(_))
@@ -142,7 +143,8 @@ pub fn sites(source: Verified, run: History?, kind: Kind) -> List<Site> {
       :drop_uncalled => code[at].op is :func and is_uncalled(run, at)
       :keep_last_edge => code[at].op is :branch and last_side(run, at) is not none
       :call_directly => code[at].op is :func and repeated_call(program, run, kind, at) is not none
-      :call_at_corner => repeated_call(program, run, kind, at) is not none
+      :call_at_corner => code[at].op is :equal | :less | :multiply
+        and repeated_call(program, run, kind, at) is not none
       :merge_function => is_mergeable[at]
       :last_value => code[at].has_value() and last_value(run, at) is not none
       :merge_block => code[at].op is :jump and source.block_at(goal_of(program, at)).incoming == 1

@@ -228,6 +228,11 @@ pub fn Search.reduce<E>(edit self, observe: fn(Trial) fails E) -> Ending fails E
 
 fn waits(kind: Kind) -> Bool { kind.is_on_operands() and not kind.is_for_wrong_code() }
 
+// These seldom work at all their sites, and trying that is slow while the program is still huge.
+fn starts_with_halves(kind: Kind) -> Bool {
+  kind is :drop_outer_call | :forward_chain | :add_along_chain
+}
+
 // Cuts each kind's sites all at once, then in halves, then in quarters and so on. A kind is
 // repeated for as long as it removes an eighth of the program, so a failure in one place is found
 // by bisection.
@@ -249,8 +254,7 @@ fn Search.cut_in_batches<E>(edit self, kinds: [Kind], observe: fn(Trial) fails E
       invariant @follows(old self) and @has_noted_tests()
       invariant Pass.error_on.calls.size == @tests - old @tests
 
-      // Finding the chains is slow in a huge program, which the first halves often make small.
-      if parts == 1 and kind is :forward_chain | :add_along_chain { continue }
+      if parts == 1 and starts_with_halves(kind) { continue }
       loop {
         invariant @follows(old self) and @has_noted_tests()
         invariant Pass.error_on.calls.size == @tests - old @tests

@@ -74,10 +74,16 @@ pub spec fn is_site(source: Verified, run: History?, kind: Kind, at: Int) -> Boo
     :return_truth => op is :branch and run is not none and returns_bool(source, at)
     :zero_result => has_result or op is :print
     :one_result => has_result
-    :add_difference => has_result and is_step(program, run, offset.first_inputs(program), at)
-    :add_along_chain => has_result and is_step(program, run, lineage.earlier_values(source), at)
+    :add_difference => has_result
+      and gave_number(program, run, at)
+      and offset.first_inputs(program).get(at) is some(some(_))
+    :add_along_chain => has_result
+      and gave_number(program, run, at)
+      and lineage.earlier_values(source).get(at) is some(some(_))
     :forward_chain => has_result and lineage.later_steps(source).get(at) is some(some(_))
-    :drop_outer_call => has_result and splice.outer_answers(source, run).get(at) is some(some(_))
+    :drop_outer_call => has_result
+      and run is some(seen)
+      and splice.outer_answers(source, seen).get(at) is some(some(_))
     :drop_uncalled => op is :func and is_uncalled(run, at)
     :keep_last_edge => op is :branch and last_side(run, at) is not none
     :call_directly => op is :func and repeated_call(program, run, kind, at) is not none
@@ -105,6 +111,18 @@ pub spec fn are_sites(source: Verified, run: History?, kind: Kind, chosen: [Site
   chosen.size > 0 and every site in chosen { is_site(source, run, kind, site) }
 }
 
+pub proof fn some_are_sites(
+  source: Verified,
+  run: History?,
+  kind: Kind,
+  all: [Site],
+  start: Int,
+  end: Int,
+) {
+  require 0 <= start < end <= all.size and every site in all { is_site(source, run, kind, site) }
+  claim are_sites(source, run, kind, all[start..end])
+}
+
 // The instruction has this input, of its result's type. A call's inputs come after its target.
 spec fn can_forward(program: Program, at: Int, input: Int) -> Bool {
   program.code.get(at) is some(instruction)
@@ -121,7 +139,7 @@ pub fn sites(source: Verified, run: History?, kind: Kind) -> List<Site> {
   code = program.code
   count = if kind.is_on_operands() { program.operands.size } else { code.size }
   substitutes = substitutes_for(source, run, kind)
-  earlier = bases_for(source, kind)
+  bases = bases_for(source, kind)
   is_mergeable = if kind is :merge_function { splice.mergeable_calls(source) } else { [] }
   var found = List<Site>()
   for at in 0..count {
@@ -139,7 +157,7 @@ pub fn sites(source: Verified, run: History?, kind: Kind) -> List<Site> {
       :forward_chain | :drop_outer_call => code[at].has_value() and substitutes[at] is not none
       :one_result => code[at].has_value()
       :add_difference | :add_along_chain =>
-        code[at].has_value() and is_step(program, run, earlier, at)
+        code[at].has_value() and gave_number(program, run, at) and bases[at] is not none
       :drop_uncalled => code[at].op is :func and is_uncalled(run, at)
       :keep_last_edge => code[at].op is :branch and last_side(run, at) is not none
       :call_directly => code[at].op is :func and repeated_call(program, run, kind, at) is not none
@@ -220,16 +238,16 @@ fn is_uncalled(run: History?, function: Int) -> Bool {
 
 fn last_side(run: History?, branch: Int) -> Bool? { (try run).last_sides[branch] }
 
-fn is_step(program: Program, run: History?, earlier: [Position?], at: Int) -> Bool {
-  run is some(seen) and offset.carried_value(program, seen, earlier, at) is not none
+fn gave_number(program: Program, run: History?, at: Int) -> Bool {
+  run is some(seen) and offset.gave_number(program, seen, at)
 }
 
 // What each result would be replaced with, for the kinds that take the whole program to say.
 fn substitutes_for(source: Verified, run: History?, kind: Kind) -> List<Operand?> {
-  match kind {
-    :known_result => constants.known_values(source)
-    :forward_chain => lineage.later_steps(source)
-    :drop_outer_call => splice.outer_answers(source, run)
+  match (kind, run) {
+    (:known_result, _) => constants.known_values(source)
+    (:forward_chain, _) => lineage.later_steps(source)
+    (:drop_outer_call, some(seen)) => splice.outer_answers(source, seen)
     else => []
   }
 }

@@ -17,10 +17,13 @@ pub fn first_inputs(program: Program) -> List<Position?> {
   })
 }
 
+pub fn gave_number(program: Program, run: History, at: Int) -> Bool {
+  program.code[at].op is not :param and run.last_values.get(at) is some(some(:int(_)))
+}
+
 // If the instruction gave an int, returns the value that it's a step from. `earlier` lists those.
-pub fn carried_value(program: Program, run: History, earlier: [Position?], at: Int) -> Position? {
-  if program.code[at].op is :param or run.last_values[at] is not some(:int(_)) { return none }
-  earlier[at]
+fn carried_value(program: Program, run: History, earlier: [Position?], at: Int) -> Position? {
+  if gave_number(program, run, at) { earlier[at] } else { none }
 }
 
 // Drops each step, which has a carried value. An int that was worked out from one becomes that

@@ -129,6 +129,8 @@ spec fn Search.has_collision(self, program: Program) -> Bool {
 
 // The cut gives a program whose digest was rejected.
 spec fn Search.rules_out(self, kind: Kind, sites: [Site]) -> Bool {
+  opaque
+
   cuts.are_sites(@best, @run, kind, sites)
     and cuts.apply(@best, @run, kind, sites) returns _
     and @rejected.has(digest_of(cuts.apply(@best, @run, kind, sites)))
@@ -325,6 +327,7 @@ fn Search.sweep<E>(edit self, kind: Kind, parts: Int?, observe: fn(Trial) fails 
 
     start = max(end - width, 0)
     prove parts is not none or sites[start..end] == [sites[start]]
+    proof cuts.some_are_sites(@best, @run, kind, sites, start, end)
     spec earlier = self
     if @attempt(kind, sites[start..end], observe) {
       sites = cuts.sites(@best, @run, kind)

@@ -34,24 +34,23 @@ pub fn take_shortcut(source: Verified, call: Call) -> Program {
 
 // Finds the outermost function in which several calls ran, and gives each of those its last value.
 // Once the calls that the failure doesn't need have gone, the last one is the one to repeat.
-pub fn outer_answers(source: Verified, run: History?) -> List<Operand?> {
+pub fn outer_answers(source: Verified, run: History) -> List<Operand?> {
   claim result.size == source.program.code.size
 
   code = source.program.code
   var answers: List<Operand?> = code.map(_ => none)
-  seen = run else return answers
   var calls = List<Int>()
   for at, instruction in code {
-    if instruction.op is :call and seen.last_values[at] is not none { calls.push(at) }
+    if instruction.op is :call and run.last_values[at] is not none { calls.push(at) }
   }
 
   groups = calls.chunks_by(at => source.block_at(at).function).filter(group => group.size > 1)
 
   // The first function runs without a call, and so at depth 0.
   outermost = groups.min_by(
-    group => seen.last_entries.get(source.block_at(group[0]).function)?.depth else 0
+    group => run.last_entries.get(source.block_at(group[0]).function)?.depth else 0
   ) else return answers
-  for at in outermost { answers[at] = seen.last_values[at] }
+  for at in outermost { answers[at] = run.last_values[at] }
   answers
 }
 

@@ -21,7 +21,7 @@
 - "Smaller" is fewer instructions, then fewer operands, then fewer operands that aren't constants, and then shorter constants.
 - Two errors are the same if their messages are. No message has a position or a name in it, since every cut changes those.
 - No cut shortens two matching chains at once.
-- The cuts only see the run before the pass. So a chain of calls whose number is already wrong as it goes down can stay large in two cases: if that number goes through a loop in each function, or if the failure needs the wrong run's own exact number, as when that comes to a divisor of 0 after multiplications.
+- The cuts only see the run before the pass. So a failure that needs the wrong run's own exact number can stay large, even with no calls, as when that comes to a divisor of 0 after multiplications. So can a chain of calls whose number is already wrong as it goes down, if that goes through a loop in each function.
 - A chain that a loop calls can stay large if only an earlier turn shows the fault, and a later one ties or wraps at the same instruction.
 - `-o` may replace a file, even one that `--keep` has just saved.
 - The `--keep` folder is made before `-o` is tried and the input is read. So `-o` may be inside it, and it's left there even if there's no search.

@@ -149,11 +149,6 @@ proof fn Search.still_rules_out(self, earlier: Search, kind: Kind) {
   }
 }
 
-proof fn Search.rejected_is_dead_end(self, candidate: Program) {
-  require @rejected.has(digest_of(candidate))
-  claim @is_dead_end(candidate)
-}
-
 proof fn Search.ruling_out_is_enough(self) {
   require every kind: Kind { @rules_out_each(kind) }
   claim @is_minimal()
@@ -166,11 +161,7 @@ proof fn Search.ruling_out_is_enough(self) {
       }
     }
   } by {
-    if cuts.is_site(@best, @run, kind, site) {
-      prove @rules_out_each(kind)
-      prove @rules_out(kind, [site])
-      @rejected_is_dead_end(cuts.apply(@best, @run, kind, [site]))
-    }
+    if cuts.is_site(@best, @run, kind, site) { prove @rules_out(kind, [site]) }
   }
 }
 

@@ -215,7 +215,7 @@ fn link_blocks(program: Program, block_ids: [BlockId], edit blocks: [Block]) -> 
     invariant every id in 0..from { has_edges_of(program, old blocks, block_ids, id, edges) }
 
     Block { header, terminator, function, .. } = blocks[from]
-    proof body_has_no_edges(program, header, terminator)
+    proof body_has_no_edges(program, header, terminator)  // So only the terminator is counted.
     if header == function { edges.push(Edge { from: root, to: from }) }
     for index, operand in program.operands_of(terminator) {
       // Only real edges have been listed.

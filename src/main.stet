@@ -235,6 +235,14 @@ fn unused_path(folder: Path) -> Path {
   }
 }
 
+fn kept_name(candidate: Verified, is_binary: Bool) -> Text {
+  "{candidate.program.code.size}.{if is_binary { "wb" } else { "w" }}"
+}
+
+fn kept_path(candidate: Verified, folder: Path, is_binary: Bool) -> Path {
+  "{folder}/{kept_name(candidate, is_binary)}"
+}
+
 type Keeping = saved | skipped(name: Text)
 
 // The input may itself be a kept file, and then it mustn't be replaced.
@@ -243,12 +251,11 @@ fn keep(candidate: Verified, folder: Path, is_binary: Bool, input: cli.FileOrDas
   claim before io.save(saved, _, _) { io.is_same_file(input_of(input), saved) returned false }
   claim if succeeds and result is :saved { io.save returned _ }
   claim if succeeds and result is :skipped(_) {
-    any io.is_same_file(read, _) returned true { identical(read, input_of(input)) }
+    io.is_same_file(input_of(input), kept_path(candidate, folder, is_binary)) returned true
   }
 
-  name = "{candidate.program.code.size}.{if is_binary { "wb" } else { "w" }}"
-  path: Path = "{folder}/{name}"
-  if io.is_same_file(input_of(input), path) { return :skipped(name) }
+  path = kept_path(candidate, folder, is_binary)
+  if io.is_same_file(input_of(input), path) { return :skipped(kept_name(candidate, is_binary)) }
   io.save(path, contents_of(candidate, is_binary))
   :saved
 }

@@ -41,3 +41,58 @@ pub const tour = """
     ret 5
 
   """
+
+// `fold` crashes on this program, which shrinks to the next.
+pub const folds_to_zero = """
+  func @main(%n: int) -> int
+    print %n
+    %z: int = sub 5, 5
+    %q: int = div 9, %z
+    ret %q
+
+  func @spare() -> int
+    ret 1
+  """
+
+pub const tiny_division =
+  "func @f0() -> int\n  %0: int = sub 0, 0\n  %1: int = div 0, %0\n  ret 0\n"
+
+// No pass fails on this one, which returns in 37 steps.
+pub const swaps = """
+  func @main(%unused: bool) -> int
+    jump ^loop(1, 2147483647, 0)
+  ^loop(%a: int, %b: int, %i: int):
+    print %a
+    %next: int = add %i, 1
+    %more: bool = lt %next, 3
+    branch %more, ^loop(%b, %a, %next), ^done
+  ^done:
+    %r: int = call @half_of_sum(%b, 8)
+    print %r
+    ret %r
+
+  func @half_of_sum(%x: int, %y: int) -> int
+    %s: int = add %x, %y
+    %h: int = div %s, 2
+    ret %h
+  """
+
+// This returns at once, but never after `peephole`.
+pub const waits = """
+  func @main() -> int
+    jump ^wait
+  ^wait:
+    %less: bool = lt 5, 5
+    %ready: bool = not %less
+    branch %ready, ^done, ^again
+  ^again:
+    print 1
+    jump ^wait
+  ^done:
+    ret 0
+  """
+
+// Two instructions whose result, %d, is wrong after `peephole`, since the product wraps.
+pub fn overflow(factor: Int) -> Text {
+  "%m: int = mul 1073741824, {factor}\n%d: int = div %m, {factor}"
+}

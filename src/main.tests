@@ -155,6 +155,37 @@ test "passes starts every summary in column 10" with scenarios {
   with_tool(() => expect run_command("passes") == CommandResult { stdout: listing })
 }
 
-test "cuts lists each kind" with scenarios {
-  with_tool(() => expect run_command("cuts").stdout.lines().size == Kind.all.size)
+test "cuts lists each kind, and marks those for wrong code" with scenarios {
+  listing = """
+    drop_function    drop a function, and use 0 or false for its calls
+    drop_uncalled    for wrong code, drop a function that was never called
+    tied_operand     for wrong code, use the number that a comparison's input had at its last tie
+    drop_outer_call  for wrong code, use the last answer of one of several outermost calls
+    call_directly    for wrong code, repeat a function's last call without those that led to it
+    call_at_corner   for wrong code, do so with an earlier call, where an instruction tied or wrapped
+    keep_last_edge   for wrong code, collapse a branch to the side that it last took
+    merge_function   for wrong code, merge a function that has one ret into its only call
+    last_value       for wrong code, use the value that a result or a parameter last had
+    add_difference   for wrong code, drop a step of arithmetic, and add the difference that it made
+    forward_chain    use the value before it in its chain for a result
+    add_along_chain  for wrong code, drop a step, and add its difference to the value before it
+    keep_major_edge  collapse a branch to the side that leads to more blocks
+    return_early     return 0 or false in place of a jump or a branch
+    zero_result      drop a print, or use 0 or false for a result or a parameter
+    known_result     use the constant or the value that a result works out to
+    return_truth     for wrong code, return a branch's condition in place of the branch
+    keep_minor_edge  collapse a branch to its other side
+    merge_block      merge a block into the only jump that leads to it
+    bypass_block     drop a block that only jumps to another
+    forward_first    use an instruction's first input for its result
+    forward_second   use its second input
+    forward_third    use its third input
+    one_result       use 1 or true for a result or a parameter
+    zero_operand     use 0 or false for an operand
+    one_operand      use 1 or true for an operand
+    halve_operand    halve a number
+
+    """
+  expect listing.lines().size == Kind.all.size
+  with_tool(() => expect run_command("cuts") == CommandResult { stdout: listing })
 }

@@ -123,6 +123,13 @@ test "a folder that can't be made or written to is found before any test" with s
   })
 }
 
+test "a folder that climbs out of a missing one is refused" with scenarios {
+  with_tool(() => {
+    expect run_command("reduce - -p fold --keep new/../kept", input: folds_to_zero)
+      == refusal("\"new/../kept\": a folder before \"..\" doesn't exist")
+  })
+}
+
 test "--keep leaves a folder named whittle-trial alone" with scenarios {
   with_tool(() => {
     write_file("zero.w", folds_to_zero)

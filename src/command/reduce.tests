@@ -1,6 +1,13 @@
 import server/scenarios { CommandResult, check_all_or_nothing, read_file, run_command }
+import ../chains
 import ../main { refusal, with_tool }
 import ../samples { folds_to_zero, swaps, tiny_division, waits }
+
+fn check_reduces(input: Str, pass: Str, example: Str, tests: Int) {
+  reduced = run_command("reduce - --pass {pass}", input)
+  expect reduced.exit_code == 0 and reduced.stdout == example
+  expect reduced.stderr.contains("in {tests} tests")
+}
 
 // ## The example
 
@@ -18,6 +25,55 @@ test "reduce writes a tiny example that fails in the same way" with scenarios {
     expect run_command("convert tiny").stdout == tiny_division
     expect run_command("run tiny -p fold").stdout == "fold: crash: division by zero\n"
   })
+}
+
+test "reduce shrinks a value that cse reuses from another path" with scenarios {
+  input = """
+    func @main(%n: int) -> int
+      %small: bool = lt %n, 10
+      branch %small, ^low, ^high
+    ^low:
+      %a: int = mul %n, 3
+      print %a
+      ret %a
+    ^high:
+      %b: int = mul %n, 3
+      ret %b
+    """
+  example = """
+    func @f0() -> int
+      branch false, ^b1, ^b2
+    ^b1:
+      %0: int = mul 0, 1
+      ret 0
+    ^b2:
+      %1: int = mul 0, 1
+      ret %1
+
+    """
+  with_tool(() => check_reduces(input, "cse", example, tests: 45))
+}
+
+test "reduce shrinks a parameter that the inliner doesn't rename" with scenarios {
+  input = """
+    func @main() -> int
+      print 1
+      %r: int = call @second(4, 5)
+      ret %r
+
+    func @second(%x: int, %y: int) -> int
+      ret %y
+    """
+  example = """
+    func @f0() -> int
+      %0: int = call @f1(0)
+      ret 0
+
+    func @f1(%0: int) -> int
+      ret %0
+
+    """
+  with_tool(() => check_reduces(input, "inliner", example, tests: 31))
 }
 
 test "a candidate with another error is reported, and isn't written" with scenarios {
@@ -41,6 +97,22 @@ test "reduce writes nothing if the pass doesn't fail" with scenarios {
     expect run_command("reduce tour -p fold -o tiny --steps 1000")
       == CommandResult { exit_code: 1, stderr: "{message}not compared: runs out of steps\n" }
     expect read_file("tiny") is none
+  })
+}
+
+test "reduce refuses a program that isn't well formed, and names the line" with scenarios {
+  input = """
+    func @main(%c: bool) -> int
+      branch %c, ^set, ^done
+    ^set:
+      %x: int = add 1, 2
+      jump ^done
+    ^done:
+      ret %x
+    """
+  with_tool(() => {
+    expect run_command("reduce - --pass fold", input)
+      == refusal("-: line 7: 'ret' uses a value that isn't defined on every path to it")
   })
 }
 
@@ -68,6 +140,34 @@ test "reduce shrinks wrong code" with scenarios {
       == "func @f0() -> bool\n  %0: bool = lt 0, 0\n  %1: bool = not %0\n  ret %1\n"
     expect reduced.stderr.starts_with("peephole: wrong code: returns something else\n")
   })
+}
+
+test "reduce shrinks a chain of calls to the one that goes wrong" with scenarios {
+  top = """
+    func @main -> int / %r0: int = call @f0(9) / print %r0 / %r1: int = call @f0(7) / print %r1
+    %r2: int = call @f0(8) / print %r2 / ret 0
+    """
+  chain =
+    chains.answering(5, chains.Fault.ties.code, index => if index == 0 { :int } else { :bool })
+  example = """
+    func @f0() -> int
+      %0: int = call @f1
+      print %0
+      ret 0
+
+    func @f1() -> int
+      %0: bool = lt 1, 1
+      %1: bool = not %0
+      branch %1, ^b1, ^b2
+    ^b1:
+      ret 1
+    ^b2:
+      ret 0
+
+    """
+  with_tool(
+    () => check_reduces("{top} / {chain}".replace(" / ", "\n"), "peephole", example, tests: 86)
+  )
 }
 
 // If any candidate that keeps this loop were run, the test wouldn't end.
@@ -110,6 +210,28 @@ test "when the budget runs out, reduce writes the best so far" with scenarios {
   })
 }
 
+test "with no budget, reduce writes the input without its names and comments" with scenarios {
+  input = """
+    ; Names and comments aren't kept.
+    func @choose(%flag: bool, %n: int) -> int
+      branch %flag, ^done(0), ^done(%n)
+    ^done(%answer: int):
+      ret %answer
+    """
+  written = """
+    func @f0(%0: bool, %1: int) -> int
+      branch %0, ^b1(0), ^b1(%1)
+    ^b1(%2: int):
+      ret %2
+
+    """
+  with_tool(() => {
+    reduced = run_command("reduce - --pass dce --budget 0", input)
+    expect reduced.exit_code == 3 and reduced.stdout == written
+    expect reduced.stderr.ends_with("--budget 1\n")
+  })
+}
+
 test "reduce doesn't advise a run that would only repeat this one" with scenarios {
   with_tool(() => {
     first = run_command("reduce - -p fold --budget 2", input: folds_to_zero)
@@ -140,7 +262,7 @@ test "following the advice ends in a minimal example" (first_budget: u8) with sc
 
 test "reduce doesn't overwrite its input" with scenarios {
   with_tool(() => {
-    expect run_command("reduce tour -p fold -o tour")
+    expect run_command("reduce tour -p fold -o {each("tour", "./tour")}")
       == refusal("the output would overwrite the input")
   })
 }

@@ -1,18 +1,7 @@
 #!/bin/sh
 # Reduces programs of about a million instructions. In the first three, just one place makes the
 # pass fail. Then come two cases of wrong code, whose examples have to return, and long chains.
-set -eu
-
-# Usage: shrinks FILE PASS INSTRUCTIONS. The result has to be minimal, within 1,000 tests.
-shrinks() {
-  "$PROGRAM" reduce "$1" --pass "$2" --budget 1000 -o tiny 2> report || { cat report; exit 1; }
-  code=0
-  "$PROGRAM" run tiny --pass "$2" > verdict || code=$?
-  [ "$code" = 1 ]
-  head -n 1 report | diff - verdict
-  left=$(sed -n 's/.* -> \([0-9]*\) instructions.*/\1/p' report)
-  [ "$left" -le "$3" ] || { cat report; exit 1; }
-}
+. "$(dirname "$0")/helpers.sh"
 
 # Of 100,000 functions that call each other, one returns its parameter.
 awk 'BEGIN {

@@ -1,5 +1,5 @@
 import server/scenarios { CommandResult, check_all_or_nothing, read_file, run_command }
-import ../chains
+import ../call_chains { Fault, answering }
 import ../main { refusal, with_tool }
 import ../samples { folds_to_zero, swaps, tiny_division, waits }
 
@@ -147,8 +147,7 @@ test "reduce shrinks a chain of calls to the one that goes wrong" with scenarios
     func @main -> int / %r0: int = call @f0(9) / print %r0 / %r1: int = call @f0(7) / print %r1
     %r2: int = call @f0(8) / print %r2 / ret 0
     """
-  chain =
-    chains.answering(5, chains.Fault.ties.code, index => if index == 0 { :int } else { :bool })
+  chain = answering(top, 5, Fault.ties.code, index => if index == 0 { :int } else { :bool })
   example = """
     func @f0() -> int
       %0: int = call @f1
@@ -165,9 +164,7 @@ test "reduce shrinks a chain of calls to the one that goes wrong" with scenarios
       ret 0
 
     """
-  with_tool(
-    () => check_reduces("{top} / {chain}".replace(" / ", "\n"), "peephole", example, tests: 86)
-  )
+  with_tool(() => check_reduces(chain.replace(" / ", "\n"), "peephole", example, tests: 86))
 }
 
 // If any candidate that keeps this loop were run, the test wouldn't end.

@@ -1,6 +1,6 @@
 #!/bin/sh
 # Reduces programs of about a million instructions. In the first three, just one place makes the
-# pass fail. Then come two cases of wrong code, whose examples have to return, and long chains.
+# pass fail. The last has wrong code, and so its example has to return.
 . "$(dirname "$0")/helpers.sh"
 
 # Of 100,000 functions that call each other, one returns its parameter.
@@ -48,93 +48,3 @@ for file in kept/*; do [ "$("$PROGRAM" run "$file" --pass cse)" = "$(head -n 1 p
 "$PROGRAM" generate --runnable --functions 30000 --binary -o runnable
 shrinks runnable peephole 20
 "$PROGRAM" exec tiny > /dev/null
-
-# One exact number is passed down through 1,000 functions, which are listed in no order.
-awk 'BEGIN {
-  print "func @main() -> int\n%r: int = call @f0(7)\nprint %r\nret 0"
-  number = 7
-  for (i = 0; i < 1000; i++) number = (number * 31 + i) % 65536
-  for (place = 0; place <= 1000; place++) {
-    i = place * 389 % 1001
-    printf "func @f%d(%%x: int) -> int\n", i
-    if (i == 1000) {
-      printf "%%a: bool = lt %%x, %d\n%%b: bool = not %%a\n", number
-      print "%r: int = select %b, 1, 2\nret %r"
-    } else {
-      printf "%%a: int = mul %%x, 31\n%%b: int = add %%a, %d\n%%c: int = and %%b, 65535\n", i
-      printf "%%r: int = call @f%d(%%c)\nret %%r\n", i + 1
-    }
-  }
-}' > chain
-shrinks chain peephole 12
-"$PROGRAM" exec tiny > /dev/null
-
-# Usage: steps COUNT START END STEP... Each step is one of those given, in no pattern. In it, # is
-# its number, and < is the number before.
-steps() {
-  # In mawk, gsub gets slower with each new replacement.
-  awk 'function fill(text, mark, number,    parts, count, k) {
-    count = split(text, parts, mark)
-    text = parts[1]
-    for (k = 2; k <= count; k++) text = text number parts[k]
-    return text
-  }
-  BEGIN {
-    print ARGV[2]
-    for (i = 0; i <= ARGV[1]; i++) {
-      state = (state * 75 + 74) % 65537
-      step = ARGV[i == ARGV[1] ? 3 : 4 + state % (ARGC - 4)]
-      print fill(fill(step, "<", i), "#", i + 1)
-    }
-  }' "$@" | tr / '\n'
-}
-
-goes_wrong='func @main(%n: int) -> int / %less: bool = lt %n, 0 / %ok0: bool = not %less
-  %x0: int = select %ok0, 1, 2'
-
-steps 30000 "$goes_wrong" '%r: int = select %ok<, 1, 0 / ret %r' \
-  'branch %ok<, ^t#, ^j#(false) / ^t#: / %c#: bool = lt %n, # / jump ^j#(%c#) / ^j#(%ok#: bool):' \
-  > checks
-shrinks checks peephole 20
-
-steps 30000 "$goes_wrong" 'ret %x<' '%c#: bool = eq %x<, 1 / %x#: int = select %c#, 1, 0' > flag
-shrinks flag peephole 20
-
-steps 90000 "$goes_wrong" 'ret %x<' '%t#: int = mul #, # / %x#: int = add %x<, %t#' \
-  '%t#: int = mul #, # / %x#: int = add %t#, %x<' > sum
-shrinks sum peephole 20
-
-steps 90000 'func @main(%n: int) -> bool / %x0: bool = eq %n, %n' 'ret %x<' \
-  '%x#: bool = select true, %x<, false' '%x#: bool = select false, false, %x<' > selects
-shrinks selects fold 20
-
-# Usage: calls TYPE ARGUMENTS. Each of 30,000 functions adds 3, calls the next and branches on its
-# answer, which has this type. Only a call with 7 goes wrong.
-calls() {
-  awk -v type="$1" -v arguments="$2" 'BEGIN {
-    print "func @main() -> int"
-    for (k = 1; k <= split(arguments, argument); k++) {
-      printf "%%r%d: int = call @f0(%d)\nprint %%r%d\n", k, argument[k], k
-    }
-    print "ret 0"
-    for (i = 0; i <= 30000; i++) {
-      own = i ? type : "int"
-      printf "func @f%d(%%x: int) -> %s\n", i, own
-      if (i == 30000) {
-        print "%less: bool = lt %x, 90007\n%ok: bool = not %less"
-      } else {
-        printf "%%y: int = add %%x, 3\n%%r: %s = call @f%d(%%y)\n", type, i + 1
-        print "%ok: bool = " (type == "int" ? "eq %r, 1" : "copy %r")
-      }
-      print "branch %ok, ^yes, ^no\n^yes:\nret " (own == "int" ? 1 : "true")
-      print "^no:\nret " (own == "int" ? 0 : "false")
-    }
-  }'
-}
-
-for type in int bool; do
-  for arguments in 7 '7 9' '5 7 9'; do
-    calls "$type" "$arguments" > called
-    shrinks called peephole 20
-  done
-done

@@ -126,6 +126,9 @@ pub fn target_of(transfer: [Operand]) -> Int {
   header
 }
 
+// Returns the header that the jump or the call at this position leads to.
+pub fn Program.goal_of(self, at: Int) -> Int { target_of(@operands_of(at)) }
+
 // If the operand refers to an instruction, moves it to the position that's listed for that.
 pub fn Operand.renumbered(self, positions: [Position]) -> Operand {
   match self {

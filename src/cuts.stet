@@ -75,12 +75,14 @@ pub spec fn is_site(source: Verified, run: History?, kind: Kind, at: Int) -> Boo
     :zero_result => has_result or op is :print
     :one_result => has_result
     :add_difference => has_result
-      and gave_number(program, run, at)
-      and offset.first_inputs(program).get(at) is some(some(_))
+      and run is some(seen)
+      and seen.gave_number(program, at)
+      and lineage.earlier_values(source, :first_input).get(at) is some(some(_))
     :add_along_chain => has_result
-      and gave_number(program, run, at)
-      and lineage.earlier_values(source).get(at) is some(some(_))
-    :forward_chain => has_result and lineage.later_steps(source).get(at) is some(some(_))
+      and run is some(seen)
+      and seen.gave_number(program, at)
+      and lineage.earlier_values(source, :heaviest_input).get(at) is some(some(_))
+    :forward_chain => has_result and lineage.earlier_substitutes(source).get(at) is some(some(_))
     :drop_outer_call => has_result
       and run is some(seen)
       and splice.outer_answers(source, seen).get(at) is some(some(_))
@@ -139,7 +141,7 @@ pub fn sites(source: Verified, run: History?, kind: Kind) -> List<Site> {
   code = program.code
   count = if kind.is_on_operands() { program.operands.size } else { code.size }
   substitutes = substitutes_for(source, run, kind)
-  bases = bases_for(source, kind)
+  earlier = earlier_values_for(source, kind)
   is_mergeable = if kind is :merge_function { splice.mergeable_calls(source) } else { [] }
   var found = List<Site>()
   for at in 0..count {
@@ -156,8 +158,10 @@ pub fn sites(source: Verified, run: History?, kind: Kind) -> List<Site> {
       :known_result => substitutes[at] is not none
       :forward_chain | :drop_outer_call => code[at].has_value() and substitutes[at] is not none
       :one_result => code[at].has_value()
-      :add_difference | :add_along_chain =>
-        code[at].has_value() and gave_number(program, run, at) and bases[at] is not none
+      :add_difference | :add_along_chain => code[at].has_value()
+        and run is some(seen)
+        and seen.gave_number(program, at)
+        and earlier[at] is not none
       :drop_uncalled => code[at].op is :func and is_uncalled(run, at)
       :keep_last_edge => code[at].op is :branch and last_side(run, at) is not none
       :call_directly => code[at].op is :func and repeated_call(program, run, kind, at) is not none
@@ -165,7 +169,7 @@ pub fn sites(source: Verified, run: History?, kind: Kind) -> List<Site> {
         and repeated_call(program, run, kind, at) is not none
       :merge_function => is_mergeable[at]
       :last_value => code[at].has_value() and last_value(run, at) is not none
-      :merge_block => code[at].op is :jump and source.block_at(goal_of(program, at)).incoming == 1
+      :merge_block => code[at].op is :jump and source.block_at(program.goal_of(at)).incoming == 1
       :bypass_block => can_bypass(source, at)
       :forward_first | :forward_second | :forward_third => forwarded(program, at, kind) is not none
       :tied_operand | :zero_operand | :one_operand | :halve_operand =>
@@ -190,7 +194,7 @@ pub fn apply(source: Verified, run: History?, kind: Kind, chosen: [Site]) -> Pro
   if kind is :call_directly | :call_at_corner { return call_deepest(source, run, kind, chosen) }
   if kind is :add_difference | :add_along_chain {
     seen = run else panic("a site needs a run")
-    return offset.skip_steps(source, seen, bases_for(source, kind), chosen)
+    return offset.skip_steps(source, seen, earlier_values_for(source, kind), chosen)
   }
 
   var patch = Patch.new(source)
@@ -238,25 +242,21 @@ fn is_uncalled(run: History?, function: Int) -> Bool {
 
 fn last_side(run: History?, branch: Int) -> Bool? { (try run).last_sides[branch] }
 
-fn gave_number(program: Program, run: History?, at: Int) -> Bool {
-  run is some(seen) and offset.gave_number(program, seen, at)
-}
-
 // What each result would be replaced with, for the kinds that take the whole program to say.
 fn substitutes_for(source: Verified, run: History?, kind: Kind) -> List<Operand?> {
   match (kind, run) {
     (:known_result, _) => constants.known_values(source)
-    (:forward_chain, _) => lineage.later_steps(source)
+    (:forward_chain, _) => lineage.earlier_substitutes(source)
     (:drop_outer_call, some(seen)) => splice.outer_answers(source, seen)
     else => []
   }
 }
 
 // What each result's difference would be added to, for the kinds that add one.
-fn bases_for(source: Verified, kind: Kind) -> List<Position?> {
+fn earlier_values_for(source: Verified, kind: Kind) -> List<Position?> {
   match kind {
-    :add_difference => offset.first_inputs(source.program)
-    :add_along_chain => lineage.earlier_values(source)
+    :add_difference => lineage.earlier_values(source, :first_input)
+    :add_along_chain => lineage.earlier_values(source, :heaviest_input)
     else => []
   }
 }
@@ -290,9 +290,6 @@ fn one(wanted: Type) -> Operand {
 fn returns_bool(source: Verified, at: Int) -> Bool {
   source.program.code[source.block_at(at).function].yields is :bool
 }
-
-// Where a jump or a call leads.
-fn goal_of(program: Program, at: Int) -> Int { bytecode.target_of(program.operands_of(at)) }
 
 fn cut_edges(source: Verified, run: History?, kind: Kind, exits: [Site], edit patch: Patch) {
   proved require kind.is_on_edges()
@@ -350,7 +347,7 @@ fn drop_functions(program: Program, headers: [Site], edit patch: Patch) {
   }
 
   for at, instruction in program.code {
-    if instruction.op is :call and is_dropped[goal_of(program, at)] {
+    if instruction.op is :call and is_dropped[program.goal_of(at)] {
       patch.replace(at, bytecode.zero(instruction.yields))
     }
   }
@@ -378,7 +375,7 @@ fn can_bypass(source: Verified, header: Int) -> Bool {
   program = source.program
   program.code[header].op is :block
     and program.code[header + 1].op is :jump
-    and goal_of(program, header + 1) != header
+    and program.goal_of(header + 1) != header
     and (program.operands_of(header + 1).size == 1 or source.block_at(header).incoming == 1)
 }
 
@@ -395,7 +392,7 @@ fn bypass_blocks(program: Program, headers: [Site], edit patch: Patch) {
       patch.changes_at(headers[0])
     }
 
-    goal = goal_of(program, header + 1)
+    goal = program.goal_of(header + 1)
     if goals.has(header) or bypassed.has(goal) { continue }
     bypassed.add(header)
     goals.add(goal)

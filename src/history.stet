@@ -24,6 +24,11 @@ pub data History {
   corner_calls: Map<Int, Frozen<Call>> = Map(),
 }
 
+// Whether the instruction ran and worked out an int. A parameter is only handed one.
+pub fn History.gave_number(self, program: Program, at: Int) -> Bool {
+  program.code[at].op is not :param and @last_values.get(at) is some(some(:int(_)))
+}
+
 pub fn History.last_call(self, program: Program, function: Int) -> Call? {
   entry = try @last_entries.get(function)
   var arguments = List<Operand>()

@@ -1,7 +1,40 @@
-// Finds the chains that values are passed along. Each step of one also takes in other values, as a
-// sum does its terms. The chain is taken to be the input that has the most work behind it.
-import ./bytecode { Operand, Position, Program, Type }
+// Finds the chains that values are passed along. The one before a value in its chain is called its
+// earlier value, and is defined on every path to it.
+import ./bytecode { Operand, Position, Program }
 import ./verifier { Verified }
+
+// Each step of a chain also takes in other values, as a sum does its terms. These are the ways to
+// guess which input is the chain.
+pub type Link =
+  | first_input     // the first int that isn't a constant
+  | heaviest_input  // the one of the value's own type that has the most work behind it
+
+// For each instruction, its earlier value, if it has one.
+pub fn earlier_values(source: Verified, link: Link) -> List<Position?> {
+  match link {
+    :first_input => first_inputs(source.program)
+    :heaviest_input => heaviest_inputs(source)
+  }
+}
+
+// The earlier values by the heaviest input, as operands to use in place of the results. A chain's
+// first step gets none. It's often part of the fault, and would spoil a cut of all the others.
+pub fn earlier_substitutes(source: Verified) -> List<Operand?> {
+  earlier = earlier_values(source, :heaviest_input)
+  earlier.map(value => {
+    if value is some(at) and earlier[at] is not none { Operand.value(at) } else { none }
+  })
+}
+
+fn first_inputs(program: Program) -> List<Position?> {
+  List.filled_by(program.code.size, at => {
+    for input in program.operands_of(at) {
+      if input is :value(used) and program.code[used].yields is :int { return some(used) }
+    }
+
+    none
+  })
+}
 
 // What a value is worked out from.
 data Origin {
@@ -13,9 +46,7 @@ data Origin {
   truth: Position? = none,
 }
 
-// For each value, the one before it in its chain. That has the same type, and is defined on every
-// path to it.
-pub fn earlier_values(source: Verified) -> List<Position?> {
+fn heaviest_inputs(source: Verified) -> List<Position?> {
   program = source.program
   joined = joined_values(source)
   var origins = List.filled(program.code.size, Origin {})
@@ -33,15 +64,6 @@ pub fn earlier_values(source: Verified) -> List<Position?> {
     :int => origins[at].number
     :bool => origins[at].truth
     :void => none
-  })
-}
-
-// The same, without each chain's first step. That's often part of the fault, and would spoil a cut
-// of all the others.
-pub fn later_steps(source: Verified) -> List<Operand?> {
-  earlier = earlier_values(source)
-  earlier.map(value => {
-    if value is some(at) and earlier[at] is not none { Operand.value(at) } else { none }
   })
 }
 

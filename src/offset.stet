@@ -6,28 +6,9 @@ import ./history { History }
 import ./patch { Patch }
 import ./verifier { Verified }
 
-// For each instruction, the first int that it takes and that isn't a constant.
-pub fn first_inputs(program: Program) -> List<Position?> {
-  List.filled_by(program.code.size, at => {
-    for input in program.operands_of(at) {
-      if input is :value(used) and program.code[used].yields is :int { return some(used) }
-    }
-
-    none
-  })
-}
-
-pub fn gave_number(program: Program, run: History, at: Int) -> Bool {
-  program.code[at].op is not :param and run.last_values.get(at) is some(some(:int(_)))
-}
-
-// If the instruction gave an int, returns the value that it's a step from. `earlier` lists those.
-fn carried_value(program: Program, run: History, earlier: [Position?], at: Int) -> Position? {
-  if gave_number(program, run, at) { earlier[at] } else { none }
-}
-
-// Drops each step, which has a carried value. An int that was worked out from one becomes that
-// value plus their last difference. Any other use gets the step's last value.
+// Drops each of the steps, which gave a number and has an earlier value. The next int in its chain
+// becomes the nearest earlier value that's left, plus their last difference. Any other use gets the
+// step's last value.
 pub fn skip_steps(
   source: Verified,
   run: History,
@@ -41,8 +22,7 @@ pub fn skip_steps(
   for done, at in steps {
     invariant done == 0 or (steps[0] < is_dropped.size and is_dropped[steps[0]])
 
-    carried = carried_value(program, run, earlier, at) else panic("a step has such a value")
-    patch.replace(at, :value(carried))
+    patch.replace(at, :value(earlier[at] else panic("a step has an earlier value")))
     is_dropped[at] = true
   }
 
@@ -51,8 +31,8 @@ pub fn skip_steps(
     invariant out.code.size <= at - Int(steps.size > 0 and steps[0] < at)
 
     if is_dropped[at] { continue }
-    if carried_value(program, run, earlier, at) is some(carried) and is_dropped[carried] {
-      :value(kept) = patch.resolve(:value(carried)) else panic("a step is replaced with a value")
+    if run.gave_number(program, at) and earlier[at] is some(step) and is_dropped[step] {
+      :value(kept) = patch.resolve(:value(step)) else panic("a step is replaced with a value")
       difference = last_number(run, at) -% last_number(run, kept)
       positions[at] = out.add(:add, :int, [:value(kept), :int(difference)])
       continue

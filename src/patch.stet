@@ -82,7 +82,7 @@ pub fn Patch.return_condition(edit self, branch: Int) { @changes[branch] = :retu
 // Puts the block that a jump leads to in that jump's place. Nothing else may lead to the block.
 pub fn Patch.merge(edit self, jump: Int) {
   require @source.program.code.get(jump)?.op == :jump
-  require @source.block_at(bytecode.target_of(@source.program.operands_of(jump))).incoming == 1
+  require @source.block_at(@source.program.goal_of(jump)).incoming == 1
   proved require @source.program.operands_at(jump) is [:target(goal), ..]
     and has_one_way_in(@source.program, goal)
   claim identical(@source, old @source) and @drops_an_instruction()
@@ -173,13 +173,7 @@ fn Patch.reached_blocks(self) -> List<Bool> {
       terminator = @source.blocks[next].terminator
       for operand in changed_exit(program, terminator, @changes[terminator]).1 {
         :target(header) = operand else continue
-        is_bypassed = @changes[header] is :bypass
-        goal = if is_bypassed {
-          bytecode.target_of(program.operands_of(header + 1))
-        } else {
-          header
-        }
-
+        goal = if @changes[header] is :bypass { program.goal_of(header + 1) } else { header }
         pending.push(@source.block_id(goal))
       }
     }
@@ -240,7 +234,7 @@ fn Patch.write_block(
 // If this instruction is a jump to a merged block, returns that block's header.
 fn Patch.merged_by(self, at: Int) -> Int? {
   if @source.program.code[at].op is not :jump { return none }
-  header = bytecode.target_of(@source.program.operands_of(at))
+  header = @source.program.goal_of(at)
   if @changes[header] is :merge { header } else { none }
 }
 

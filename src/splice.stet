@@ -23,7 +23,7 @@ pub fn take_shortcut(source: Verified, call: Call) -> Program {
     invariant out.code.size <= at - Int(outer < at)
 
     if source.block_at(at).function == outer { continue }
-    is_redirected = instruction.op is :call and callee_of(program, at) == outer
+    is_redirected = instruction.op is :call and program.goal_of(at) == outer
     operands = if is_redirected { shortcut[..] } else { program.operands_of(at) }
     positions[at] = out.add(instruction.op, instruction.yields, operands)
   }
@@ -64,13 +64,13 @@ pub fn mergeable_calls(source: Verified) -> List<Bool> {
   var calls = List.filled(program.code.size, u32(0))
   var returns = List.filled(program.code.size, u32(0))
   for at, instruction in program.code {
-    if instruction.op is :call { calls[callee_of(program, at)] += 1 }
+    if instruction.op is :call { calls[program.goal_of(at)] += 1 }
     if instruction.op is :ret { returns[source.block_at(at).function] += 1 }
   }
 
   List.filled_by(program.code.size, at => {
     if program.code[at].op is not :call { return false }
-    callee = callee_of(program, at)
+    callee = program.goal_of(at)
     callee != 0 and calls[callee] == 1 and returns[callee] == 1
   })
 }
@@ -89,7 +89,7 @@ pub fn merge_calls(source: Verified, calls: [Position]) -> Program {
     invariant is_due.size == code.size and is_due.count(due => due) <= code.size - Int(done > 0)
 
     operands = program.operands_of(call)
-    callee = bytecode.target_of(operands)
+    callee = program.goal_of(call)
     for index in 1..operands.size { patch.replace(callee + index, operands[index]) }
     patch.replace(call, program.operands_of(extent(source, callee).ret)[0])
     is_merged[callee] = true
@@ -113,7 +113,7 @@ pub fn merge_calls(source: Verified, calls: [Position]) -> Program {
         for operand in program.operands_of(at) { out.add_operand(patch.resolve(operand)) }
       } else {
         pending.push(Span { start: at + 1, end: span.end })
-        push_body(source, callee_of(program, at), edit pending)
+        push_body(source, program.goal_of(at), edit pending)
         break
       }
     }
@@ -122,8 +122,6 @@ pub fn merge_calls(source: Verified, calls: [Position]) -> Program {
   out.renumber(positions)
   out
 }
-
-fn callee_of(program: Program, call: Int) -> Int { bytecode.target_of(program.operands_of(call)) }
 
 // A function's last `ret`, if it has any, and the position after the function.
 data Extent { ret: Int, end: Int }

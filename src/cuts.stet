@@ -88,9 +88,8 @@ pub spec fn is_site(source: Verified, run: History?, kind: Kind, at: Int) -> Boo
       and splice.outer_answers(source, seen).get(at) is some(some(_))
     :drop_uncalled => op is :func and is_uncalled(run, at)
     :keep_last_edge => op is :branch and last_side(run, at) is not none
-    :call_directly => op is :func and repeated_call(program, run, kind, at) is not none
-    :call_at_corner =>
-      op is :equal | :less | :multiply and repeated_call(program, run, kind, at) is not none
+    :call_directly => op is :func and repeated_call(run, kind, at) is not none
+    :call_at_corner => op is :equal | :less | :multiply and repeated_call(run, kind, at) is not none
     :merge_function => run is not none and splice.mergeable_calls(source).get(at) is some(true)
     :last_value => has_result and run is some(seen) and seen.last_values.get(at) is some(some(_))
     :known_result => constants.known_values(source).get(at) is some(some(_))
@@ -164,9 +163,9 @@ pub fn sites(source: Verified, run: History?, kind: Kind) -> List<Site> {
         and earlier[at] is not none
       :drop_uncalled => code[at].op is :func and is_uncalled(run, at)
       :keep_last_edge => code[at].op is :branch and last_side(run, at) is not none
-      :call_directly => code[at].op is :func and repeated_call(program, run, kind, at) is not none
-      :call_at_corner => code[at].op is :equal | :less | :multiply
-        and repeated_call(program, run, kind, at) is not none
+      :call_directly => code[at].op is :func and repeated_call(run, kind, at) is not none
+      :call_at_corner =>
+        code[at].op is :equal | :less | :multiply and repeated_call(run, kind, at) is not none
       :merge_function => is_mergeable[at]
       :last_value => code[at].has_value() and last_value(run, at) is not none
       :merge_block => code[at].op is :jump and source.block_at(program.goal_of(at)).incoming == 1
@@ -237,7 +236,7 @@ fn last_value(run: History?, at: Int) -> Operand? { (try run).last_values[at] }
 
 // The first function runs without a call.
 fn is_uncalled(run: History?, function: Int) -> Bool {
-  run is some(seen) and function != 0 and not seen.last_entries.has(function)
+  run is some(seen) and function != 0 and not seen.last_calls.has(function)
 }
 
 fn last_side(run: History?, branch: Int) -> Bool? { (try run).last_sides[branch] }
@@ -263,23 +262,23 @@ fn earlier_values_for(source: Verified, kind: Kind) -> List<Position?> {
 
 // Returns the call that this kind of cut would make directly. A function's last call is left to
 // `call_directly`.
-fn repeated_call(program: Program, run: History?, kind: Kind, at: Int) -> Frozen<Call>? {
+fn repeated_call(run: History?, kind: Kind, at: Int) -> Frozen<Call>? {
   seen = try run
   call = if kind is :call_directly {
-    Frozen.of(try seen.last_call(program, at))
+    try seen.last_calls.get(at)
   } else {
     earlier = try seen.corner_calls.get(at)
-    if seen.last_entries.get(earlier.entry.function) == earlier.entry { return none }
+    if seen.last_calls.get(earlier.function)?.number == earlier.number { return none }
     earlier
   }
 
-  if splice.has_shortcut(call.entry) { call } else { none }
+  if splice.has_shortcut(call) { call } else { none }
 }
 
 // Of the chosen sites, only the one whose call was deepest is cut.
 fn call_deepest(source: Verified, run: History?, kind: Kind, chosen: [Site]) -> Program {
-  calls = chosen.filter_map(at => repeated_call(source.program, run, kind, at))
-  deepest = calls.max_by(call => call.entry.depth) else panic("a site has a call")
+  calls = chosen.filter_map(at => repeated_call(run, kind, at))
+  deepest = calls.max_by(call => call.depth) else panic("a site has a call")
   splice.take_shortcut(source, deepest)
 }
 

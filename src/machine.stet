@@ -20,11 +20,12 @@ pub fn Outcome.message(self) -> Text {
 // What a run does, as it happens.
 pub type Event =
   | prints(i32)
-  | gives(Position, Operand)      // a value to a result or a parameter
-  | calls(Position, depth: Size)  // a function, and then this many calls are in progress
-  | takes(Position, Bool)         // a side of a branch
-  | ties(Position, i32)           // the two inputs of a comparison, which are both this
-  | wraps(Position)               // a product
+  | gives(Position, Operand)  // a value to a result or a parameter
+  // A function, with these arguments, and then this many calls are in progress.
+  | calls(Position, [Operand], depth: Size)
+  | takes(Position, Bool)  // a side of a branch
+  | ties(Position, i32)    // the two inputs of a comparison, which are both this
+  | wraps(Position)        // a product
 
 // A value, and the depth of the call that gave it.
 data Slot { value: Operand = :int(0), depth: Size = 0 }
@@ -101,7 +102,7 @@ pub fn run<E>(source: Verified, steps: Size, observe: fn(Event) fails E) -> Outc
         for argument in transfer[1..] { arguments.push(memory.get(argument)) }
         if op is :call {
           memory.frames.push(Frame { call: u32(at) })
-          observe(:calls(u32(bytecode.target_of(transfer)), memory.frames.size))
+          observe(:calls(u32(bytecode.target_of(transfer)), arguments, memory.frames.size))
         }
 
         at = bytecode.target_of(transfer)

@@ -1,22 +1,22 @@
 // Ways to shorten a chain of calls. Dropping a function won't do, since what's below it would
 // no longer run.
 import ./bytecode { Operand, Position, Program }
-import ./history { Call, Entry, History }
+import ./history { Call, History }
 import ./patch { Patch }
 import ./verifier { Verified }
 
 // Whether this call can be made again without the calls that led to it.
-pub fn has_shortcut(entry: Entry) -> Bool { entry.outer != 0 and entry.outer != entry.function }
+pub fn has_shortcut(call: Call) -> Bool { call.outer != 0 and call.outer != call.function }
 
 // Drops the outer function, and makes this call in place of each of its own. The functions between
 // are left for other cuts.
 pub fn take_shortcut(source: Verified, call: Call) -> Program {
-  require source.block_at(call.entry.outer).function == call.entry.outer
+  require source.block_at(call.outer).function == call.outer
   claim result.code.size < source.program.code.size
 
   program = source.program
-  outer = call.entry.outer
-  var shortcut: List<Operand> = [:target(call.entry.function)]
+  outer = call.outer
+  var shortcut: List<Operand> = [:target(call.function)]
   shortcut.extend(call.arguments)
   var out = Program.new(), positions = List.filled(program.code.size, u32(0))
   for at, instruction in program.code {
@@ -48,7 +48,7 @@ pub fn outer_answers(source: Verified, run: History) -> List<Operand?> {
 
   // The first function runs without a call, and so at depth 0.
   outermost = groups.min_by(
-    group => run.last_entries.get(source.block_at(group[0]).function)?.depth else 0
+    group => run.last_calls.get(source.block_at(group[0]).function)?.depth else 0
   ) else return answers
   for at in outermost { answers[at] = run.last_values[at] }
   answers

@@ -2,6 +2,7 @@
 // right, and forwarding an input would change it in the run before the pass too. Adding a constant
 // to an earlier value does neither.
 import ./bytecode { Position, Program }
+import ./draft { Draft }
 import ./history { History }
 import ./patch { Patch }
 import ./verifier { Verified }
@@ -26,21 +27,21 @@ pub fn skip_steps(
     is_dropped[at] = true
   }
 
-  var out = Program.new(), positions = List.filled(program.code.size, u32(0))
+  var copied = Draft.new(program)
   for at, instruction in program.code {
-    invariant out.code.size <= at - Int(steps.size > 0 and steps[0] < at)
+    invariant copied.out.code.size <= at - Int(steps.size > 0 and steps[0] < at)
 
     if is_dropped[at] { continue }
     if run.gave_number(program, at) and earlier[at] is some(step) and is_dropped[step] {
       :value(kept) = patch.resolve(:value(step)) else panic("a step is replaced with a value")
       difference = last_number(run, at) -% last_number(run, kept)
-      positions[at] = out.add(:add, :int, [:value(kept), :int(difference)])
+      copied.add(at, :add, :int, [:value(kept), :int(difference)])
       continue
     }
 
-    positions[at] = out.add(instruction.op, instruction.yields)
+    copied.add(at, instruction.op, instruction.yields)
     for operand in program.operands_of(at) {
-      out.add_operand(
+      copied.add_operand(
         if operand is :value(used) and is_dropped[used] {
           :int(last_number(run, used))
         } else {
@@ -50,8 +51,7 @@ pub fn skip_steps(
     }
   }
 
-  out.renumber(positions)
-  out
+  copied.finish()
 }
 
 fn last_number(run: History, at: Int) -> i32 {

@@ -1,5 +1,10 @@
 // Notes any number of changes to a program, and then makes them all in one sweep, with the repairs
-// that they call for. Both the cuts and the passes edit programs this way.
+// that they call for. Most cuts edit programs this way, and so do `fold`, `cse` and `dce`.
+//
+// A patch only takes things away, since its sweep is in nearly every test and has to be quick. The
+// cuts that add or move code, in splice.stet and offset.stet, write a `Draft` instead, and only use
+// a patch to `resolve` operands. `inliner` and `peephole` add code too, but they know each new
+// position beforehand, and write a Program directly.
 part proofs/patch
 
 import ./bytecode { Op, Operand, Program }

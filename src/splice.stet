@@ -1,6 +1,7 @@
 // Ways to shorten a chain of calls. Dropping a function won't do, since what's below it would
 // no longer run.
 import ./bytecode { Operand, Position, Program }
+import ./draft { Draft }
 import ./history { Call, History }
 import ./patch { Patch }
 import ./verifier { Verified }
@@ -18,18 +19,17 @@ pub fn take_shortcut(source: Verified, call: Call) -> Program {
   outer = call.outer
   var shortcut: List<Operand> = [:target(call.function)]
   shortcut.extend(call.arguments)
-  var out = Program.new(), positions = List.filled(program.code.size, u32(0))
+  var copied = Draft.new(program)
   for at, instruction in program.code {
-    invariant out.code.size <= at - Int(outer < at)
+    invariant copied.out.code.size <= at - Int(outer < at)
 
     if source.block_at(at).function == outer { continue }
     is_redirected = instruction.op is :call and program.goal_of(at) == outer
     operands = if is_redirected { shortcut[..] } else { program.operands_of(at) }
-    positions[at] = out.add(instruction.op, instruction.yields, operands)
+    copied.add(at, instruction.op, instruction.yields, operands)
   }
 
-  out.renumber(positions)
-  out
+  copied.finish()
 }
 
 // Finds the outermost function in which several calls ran, and gives each of those its last value.
@@ -103,14 +103,14 @@ pub fn merge_calls(source: Verified, calls: [Position]) -> Program {
     }
   }
 
-  var out = Program.new(), positions = List.filled(code.size, u32(0))
+  var copied = Draft.new(program)
   while pending.pop() is some(span) {
-    invariant out.code.size + is_due.count(due => due) <= code.size - Int(calls.size > 0)
+    invariant copied.out.code.size + is_due.count(due => due) <= code.size - Int(calls.size > 0)
 
     for at in span.start..span.end {
       if replace(edit is_due[at], false) {
-        positions[at] = out.add(code[at].op, code[at].yields)
-        for operand in program.operands_of(at) { out.add_operand(patch.resolve(operand)) }
+        copied.add(at, code[at].op, code[at].yields)
+        for operand in program.operands_of(at) { copied.add_operand(patch.resolve(operand)) }
       } else {
         pending.push(Span { start: at + 1, end: span.end })
         push_body(source, program.goal_of(at), edit pending)
@@ -119,8 +119,7 @@ pub fn merge_calls(source: Verified, calls: [Position]) -> Program {
     }
   }
 
-  out.renumber(positions)
-  out
+  copied.finish()
 }
 
 // A function's last `ret`, if it has any, and the position after the function.

@@ -1,10 +1,11 @@
-// The ways to make a program smaller. A kind of cut has a list of sites, and can be made at any of
-// them, or at many at once. Whichever are chosen, the program stays well formed.
+// Finds and makes the cuts that kinds.stet lists. A kind has a list of sites, and can be made at
+// any of them, or at many at once. Whichever are chosen, the program stays well formed.
 //
 // The cuts for wrong code are only available with the history of the program's run.
-import ./bytecode { Operand, Position, Program, Type }
+import ./bytecode { Operand, Program, Type }
 import ./constants
 import ./history { Call, History }
+import ./kinds { Analysis, Constant, Exit, Kind, Repeat, Substitute }
 import ./lineage
 import ./offset
 import ./patch { Patch }
@@ -13,41 +14,11 @@ import ./splice
 import ./verifier { Verified }
 import ./well_formed { has_one_way_in }
 
-// Those that tend to remove the most come first. A site is the position of an instruction, or for
-// a kind that ends in `_operand`, the index of an operand.
-pub table Kind    | summary: Str {
-  drop_function   | "drop a function, and use 0 or false for its calls"
-  drop_uncalled   | "for wrong code, drop a function that was never called"
-  tied_operand    | "for wrong code, use the number that a comparison's input had at its last tie"
-  drop_outer_call | "for wrong code, use the last answer of one of several outermost calls"
-  call_directly   | "for wrong code, repeat a function's last call without those that led to it"
-  call_at_corner  | "for wrong code, do so with an earlier call, where an instruction tied or wrapped"
-  keep_last_edge  | "for wrong code, collapse a branch to the side that it last took"
-  merge_function  | "for wrong code, merge a function that has one ret into its only call"
-  last_value      | "for wrong code, use the value that a result or a parameter last had"
-  add_difference  | "for wrong code, drop a step of arithmetic, and add the difference that it made"
-  forward_chain   | "use the value before it in its chain for a result"
-  add_along_chain | "for wrong code, drop a step, and add its difference to the value before it"
-  keep_major_edge | "collapse a branch to the side that leads to more blocks"
-  return_early    | "return 0 or false in place of a jump or a branch"
-  zero_result     | "drop a print, or use 0 or false for a result or a parameter"
-  known_result    | "use the constant or the value that a result works out to"
-  return_truth    | "for wrong code, return a branch's condition in place of the branch"
-  keep_minor_edge | "collapse a branch to its other side"
-  merge_block     | "merge a block into the only jump that leads to it"
-  bypass_block    | "drop a block that only jumps to another"
-  forward_first   | "use an instruction's first input for its result"
-  forward_second  | "use its second input"
-  forward_third   | "use its third input"
-  one_result      | "use 1 or true for a result or a parameter"
-  zero_operand    | "use 0 or false for an operand"
-  one_operand     | "use 1 or true for an operand"
-  halve_operand   | "halve a number"
-}
-
+// The position of an instruction, or for `simplify_operand`, the index of an operand.
 pub type Site = u32
 
-// Where each kind of cut is available.
+// Where each kind of cut is available. This goes by the kinds' names, and not by their rows, so
+// that a slip in the table can't change it too.
 pub spec fn is_site(source: Verified, run: History?, kind: Kind, at: Int) -> Bool {
   opaque
 
@@ -88,8 +59,9 @@ pub spec fn is_site(source: Verified, run: History?, kind: Kind, at: Int) -> Boo
       and splice.outer_answers(source, seen).get(at) is some(some(_))
     :drop_uncalled => op is :func and is_uncalled(run, at)
     :keep_last_edge => op is :branch and last_side(run, at) is not none
-    :call_directly => op is :func and repeated_call(run, kind, at) is not none
-    :call_at_corner => op is :equal | :less | :multiply and repeated_call(run, kind, at) is not none
+    :call_directly => op is :func and repeated_call(run, :last, at) is not none
+    :call_at_corner =>
+      op is :equal | :less | :multiply and repeated_call(run, :corner, at) is not none
     :merge_function => run is not none and splice.mergeable_calls(source).get(at) is some(true)
     :last_value => has_result and run is some(seen) and seen.last_values.get(at) is some(some(_))
     :known_result => constants.known_values(source).get(at) is some(some(_))
@@ -110,6 +82,13 @@ pub spec fn is_site(source: Verified, run: History?, kind: Kind, at: Int) -> Boo
 
 pub spec fn are_sites(source: Verified, run: History?, kind: Kind, chosen: [Site]) -> Bool {
   chosen.size > 0 and every site in chosen { is_site(source, run, kind, site) }
+}
+
+// The first site is an instruction that a patch could drop, as it can't a terminator.
+spec fn has_one_to_drop(program: Program, chosen: [Site]) -> Bool {
+  chosen.first() is some(at)
+    and program.code.get(at) is some(first)
+    and first.op.role is not :terminator
 }
 
 pub proof fn some_are_sites(
@@ -133,50 +112,52 @@ spec fn can_forward(program: Program, at: Int, input: Int) -> Bool {
 
 pub fn sites(source: Verified, run: History?, kind: Kind) -> List<Site> {
   // No site is left out.
-  claim every site: Site { result.has(site) == is_site(source, run, kind, site) }
+  claim every site: Site { result.has(site) == is_site(source, run, kind, site) } by { cases kind }
 
-  if run is none and kind.is_for_wrong_code() { return [] }
+  if run is none and kind.errors is :wrong_code { return [] }
   program = source.program
   code = program.code
-  count = if kind.is_on_operands() { program.operands.size } else { code.size }
-  substitutes = substitutes_for(source, run, kind)
-  earlier = earlier_values_for(source, kind)
-  is_mergeable = if kind is :merge_function { splice.mergeable_calls(source) } else { [] }
+  match kind.method {
+    :drop_function(:any) => sites_where(code.size, at => code[at].op is :func)
+    :drop_function(:uncalled) =>
+      sites_where(code.size, at => code[at].op is :func and is_uncalled(run, at))
+    :cut_edge(exit) => sites_where(code.size, at => can_cut_edge(source, run, exit, at))
+    :substitute(substitute) =>
+      sites_where(code.size, at => substitute_at(program, run, substitute, at) is not none)
+    :look_up(analysis) => {
+      substitutes = analyze(source, run, analysis)
+      sites_where(code.size, at => code[at].has_value() and substitutes[at] is not none)
+    }
+    :skip_step(link) => {
+      seen = run else return []
+      earlier = lineage.earlier_values(source, link)
+      sites_where(
+        code.size,
+        at => code[at].has_value() and seen.gave_number(program, at) and earlier[at] is not none,
+      )
+    }
+    :repeat_call(repeat) => sites_where(code.size, at => can_repeat_call(program, run, repeat, at))
+    :merge_function => {
+      is_mergeable = splice.mergeable_calls(source)
+      sites_where(code.size, at => is_mergeable[at])
+    }
+    :merge_block => sites_where(code.size, at => can_merge_block(source, at))
+    :bypass_block => sites_where(code.size, at => can_bypass(source, at))
+    :simplify_operand(constant) => sites_where(
+      program.operands.size,
+      index => simpler_operand(program, run, constant, index) is not none,
+    )
+  }
+}
+
+fn sites_where(count: Size, is_available: fn(Int) -> Bool) -> List<Site> {
+  claim every site: Site { result.has(site) == (site < count and is_available(site)) }
+
   var found = List<Site>()
   for at in 0..count {
-    invariant every site: Site {
-      found.has(site) == (site < at and is_site(source, run, kind, site))
-    }
+    invariant every site: Site { found.has(site) == (site < at and is_available(site)) }
 
-    is_available = match kind {
-      :drop_function => code[at].op is :func
-      :keep_major_edge | :keep_minor_edge => code[at].op is :branch
-      :return_early => code[at].op is :jump | :branch
-      :return_truth => code[at].op is :branch and returns_bool(source, at)
-      :zero_result => code[at].has_value() or code[at].op is :print
-      :known_result => substitutes[at] is not none
-      :forward_chain | :drop_outer_call => code[at].has_value() and substitutes[at] is not none
-      :one_result => code[at].has_value()
-      :add_difference | :add_along_chain => code[at].has_value()
-        and run is some(seen)
-        and seen.gave_number(program, at)
-        and earlier[at] is not none
-      :drop_uncalled => code[at].op is :func and is_uncalled(run, at)
-      :keep_last_edge => code[at].op is :branch and last_side(run, at) is not none
-      :call_directly => code[at].op is :func and repeated_call(run, kind, at) is not none
-      :call_at_corner =>
-        code[at].op is :equal | :less | :multiply and repeated_call(run, kind, at) is not none
-      :merge_function => is_mergeable[at]
-      :last_value => code[at].has_value() and last_value(run, at) is not none
-      :merge_block => code[at].op is :jump and source.block_at(program.goal_of(at)).incoming == 1
-      :bypass_block => can_bypass(source, at)
-      :forward_first | :forward_second | :forward_third => forwarded(program, at, kind) is not none
-      :tied_operand | :zero_operand | :one_operand | :halve_operand =>
-        simpler_operand(program, run, at, kind) is not none
-    }
-
-    prove is_available == is_site(source, run, kind, at) by { cases kind }
-    if is_available { found.push(u32(at)) }
+    if is_available(at) { found.push(u32(at)) }
   }
 
   found
@@ -187,169 +168,130 @@ pub fn apply(source: Verified, run: History?, kind: Kind, chosen: [Site]) -> Pro
   proved require are_sites(source, run, kind, chosen)
   claim size.is_smaller(result, source.program)
 
-  program = source.program
-  if kind.is_on_operands() { return simplify_operands(program, run, kind, chosen) }
-  if kind is :merge_function { return splice.merge_calls(source, chosen) }
-  if kind is :call_directly | :call_at_corner { return call_deepest(source, run, kind, chosen) }
-  if kind is :add_difference | :add_along_chain {
-    seen = run else panic("a site needs a run")
-    return offset.skip_steps(source, seen, earlier_values_for(source, kind), chosen)
-  }
-
-  var patch = Patch.new(source)
-  match kind {
-    :drop_function | :drop_uncalled => drop_functions(program, chosen, edit patch)
-    :keep_major_edge | :keep_minor_edge | :keep_last_edge | :return_early | :return_truth =>
-      cut_edges(source, run, kind, chosen, edit patch)
-    :zero_result | :one_result | :known_result | :last_value | :forward_chain | :drop_outer_call
-        | :forward_first | :forward_second | :forward_third => {
-      replace_results(source, run, kind, chosen, edit patch)
+  match kind.method {
+    :drop_function(_) => drop_functions(source, chosen)
+    :cut_edge(exit) => cut_edges(source, run, exit, chosen)
+    :substitute(substitute) =>
+      replace_results(source, chosen, at => substitute_at(source.program, run, substitute, at))
+    :look_up(analysis) => {
+      substitutes = analyze(source, run, analysis)
+      replace_results(source, chosen, at => substitutes[at])
     }
-    :merge_block => merge_blocks(source, run, chosen, edit patch)
-    :bypass_block => bypass_blocks(program, chosen, edit patch)
-    :merge_function | :call_directly | :call_at_corner | :add_difference | :add_along_chain
-      | :tied_operand | :zero_operand | :one_operand | :halve_operand =>
-        panic("these need no patch")
+    :skip_step(link) => {
+      seen = run else panic("a site needs a run")
+      offset.skip_steps(source, seen, lineage.earlier_values(source, link), chosen)
+    }
+    :repeat_call(repeat) => call_deepest(source, run, repeat, chosen)
+    :merge_function => splice.merge_calls(source, chosen)
+    :merge_block => merge_blocks(source, chosen)
+    :bypass_block => bypass_blocks(source, chosen)
+    :simplify_operand(constant) => simplify_operands(source.program, run, constant, chosen)
   }
-
-  prove kind.is_on_edges()
-    or kind is :merge_block
-    or (program.code[chosen[0]].op.role is not :terminator and patch.changes_at(chosen[0]))
-  patch.apply()
 }
 
-pub fn Kind.is_on_operands(self) -> Bool {
-  self is :tied_operand | :zero_operand | :one_operand | :halve_operand
-}
-
-spec fn Kind.is_on_edges(self) -> Bool {
-  self is :keep_major_edge | :keep_minor_edge | :keep_last_edge | :return_early | :return_truth
-}
-
-pub fn Kind.is_for_wrong_code(self) -> Bool {
-  self is :drop_uncalled | :tied_operand | :call_directly | :keep_last_edge | :add_difference
-    | :add_along_chain | :merge_function | :last_value | :return_truth | :call_at_corner
-    | :drop_outer_call
-}
-
-fn last_value(run: History?, at: Int) -> Operand? { (try run).last_values[at] }
+// ## Functions and calls
 
 // The first function runs without a call.
 fn is_uncalled(run: History?, function: Int) -> Bool {
   run is some(seen) and function != 0 and not seen.last_calls.has(function)
 }
 
-fn last_side(run: History?, branch: Int) -> Bool? { (try run).last_sides[branch] }
+fn drop_functions(source: Verified, headers: [Site]) -> Program {
+  claim if has_one_to_drop(source.program, headers) { size.is_smaller(result, source.program) }
 
-// What each result would be replaced with, for the kinds that take the whole program to say.
-fn substitutes_for(source: Verified, run: History?, kind: Kind) -> List<Operand?> {
-  match (kind, run) {
-    (:known_result, _) => constants.known_values(source)
-    (:forward_chain, _) => lineage.earlier_substitutes(source)
-    (:drop_outer_call, some(seen)) => splice.outer_answers(source, seen)
-    else => []
+  program = source.program
+  var patch = Patch.new(source), is_dropped = List.filled(program.code.size, false)
+  for done, header in headers {
+    invariant identical(patch.source, source) and (done == 0 or patch.changes_at(headers[0]))
+
+    is_dropped[header] = true
+    patch.remove(header)
   }
+
+  for at, instruction in program.code {
+    invariant identical(patch.source, source)
+      and (headers.size == 0 or patch.changes_at(headers[0]))
+
+    if instruction.op is :call and is_dropped[program.goal_of(at)] {
+      patch.replace(at, bytecode.zero(instruction.yields))
+    }
+  }
+
+  patch.apply()
 }
 
-// What each result's difference would be added to, for the kinds that add one.
-fn earlier_values_for(source: Verified, kind: Kind) -> List<Position?> {
-  match kind {
-    :add_difference => lineage.earlier_values(source, :first_input)
-    :add_along_chain => lineage.earlier_values(source, :heaviest_input)
-    else => []
+fn can_repeat_call(program: Program, run: History?, repeat: Repeat, at: Int) -> Bool {
+  has_calls = match repeat {
+    :last => program.code[at].op is :func
+    :corner => program.code[at].op is :equal | :less | :multiply
   }
+
+  has_calls and repeated_call(run, repeat, at) is not none
 }
 
-// Returns the call that this kind of cut would make directly. A function's last call is left to
-// `call_directly`.
-fn repeated_call(run: History?, kind: Kind, at: Int) -> Frozen<Call>? {
+// Returns the call that would be made directly. A function's last call never counts as a corner's.
+fn repeated_call(run: History?, repeat: Repeat, at: Int) -> Frozen<Call>? {
   seen = try run
-  call = if kind is :call_directly {
-    try seen.last_calls.get(at)
-  } else {
-    earlier = try seen.corner_calls.get(at)
-    if seen.last_calls.get(earlier.function)?.number == earlier.number { return none }
-    earlier
+  call = match repeat {
+    :last => try seen.last_calls.get(at)
+    :corner => {
+      corner = try seen.corner_calls.get(at)
+      if seen.last_calls.get(corner.function)?.number == corner.number { return none }
+      corner
+    }
   }
 
   if splice.has_shortcut(call) { call } else { none }
 }
 
 // Of the chosen sites, only the one whose call was deepest is cut.
-fn call_deepest(source: Verified, run: History?, kind: Kind, chosen: [Site]) -> Program {
-  calls = chosen.filter_map(at => repeated_call(run, kind, at))
+fn call_deepest(source: Verified, run: History?, repeat: Repeat, chosen: [Site]) -> Program {
+  calls = chosen.filter_map(at => repeated_call(run, repeat, at))
   deepest = calls.max_by(call => call.depth) else panic("a site has a call")
   splice.take_shortcut(source, deepest)
 }
 
-fn one(wanted: Type) -> Operand {
-  if wanted is :bool { :bool(true) } else { :int(1) }
+// ## Edges
+
+fn can_cut_edge(source: Verified, run: History?, exit: Exit, at: Int) -> Bool {
+  op = source.program.code[at].op
+  match exit {
+    :keep_major | :keep_minor => op is :branch
+    :keep_last => op is :branch and last_side(run, at) is not none
+    :return_zero => op is :jump | :branch
+    :return_condition => op is :branch and returns_bool(source, at)
+  }
 }
+
+fn cut_edges(source: Verified, run: History?, exit: Exit, chosen: [Site]) -> Program {
+  proved require every at in chosen {
+    source.program.code.get(at) is some(instruction)
+      and (instruction.op is :branch or (instruction.op is :jump and exit is :return_zero))
+  }
+
+  claim if chosen.size > 0 { size.is_smaller(result, source.program) }
+
+  var patch = Patch.new(source)
+  for done, at in chosen {
+    invariant identical(patch.source, source) and patch.only_cuts_edges()
+    invariant done == 0 or patch.changes_at(chosen[0])
+
+    match exit {
+      :keep_major => patch.take_edge(at, major_side(source, at))
+      :keep_minor => patch.take_edge(at, not major_side(source, at))
+      :keep_last => patch.take_edge(at, last_side(run, at) else panic("a site took a side"))
+      :return_zero => patch.return_early(at)
+      :return_condition => patch.return_condition(at)
+    }
+  }
+
+  patch.apply()
+}
+
+fn last_side(run: History?, branch: Int) -> Bool? { (try run).last_sides[branch] }
 
 fn returns_bool(source: Verified, at: Int) -> Bool {
   source.program.code[source.block_at(at).function].yields is :bool
-}
-
-fn cut_edges(source: Verified, run: History?, kind: Kind, exits: [Site], edit patch: Patch) {
-  proved require kind.is_on_edges()
-  proved require every at in exits { is_site(source, run, kind, at) }
-  proved require identical(patch.source, source) and patch.only_cuts_edges()
-  claim identical(patch.source, source) and patch.only_cuts_edges()
-  claim every at in exits { patch.changes_at(at) }
-
-  for at in exits {
-    match kind {
-      :keep_major_edge => patch.take_edge(at, major_side(source, at))
-      :keep_minor_edge => patch.take_edge(at, not major_side(source, at))
-      :keep_last_edge => patch.take_edge(at, last_side(run, at) else panic("a site took a side"))
-      :return_truth => patch.return_condition(at)
-      else => patch.return_early(at)
-    }
-  }
-}
-
-fn replace_results(source: Verified, run: History?, kind: Kind, chosen: [Site], edit patch: Patch) {
-  claim identical(patch.source, old patch.source) and every at in chosen { patch.changes_at(at) }
-
-  program = source.program
-  substitutes = substitutes_for(source, run, kind)
-  for at in chosen {
-    substitute = match kind {
-      :zero_result => bytecode.zero(program.code[at].yields)
-      :one_result => one(program.code[at].yields)
-      :known_result | :forward_chain | :drop_outer_call =>
-        substitutes[at] else panic("a site has a substitute")
-      :last_value => last_value(run, at) else panic("a site has had a value")
-      else => forwarded(program, at, kind) else panic("a site has such an input")
-    }
-
-    patch.replace(at, substitute)
-  }
-}
-
-fn merge_blocks(source: Verified, run: History?, jumps: [Site], edit patch: Patch) {
-  proved require identical(patch.source, source)
-    and every jump in jumps { is_site(source, run, :merge_block, jump) }
-  claim identical(patch.source, source) and (jumps.size == 0 or patch.drops_an_instruction())
-
-  for jump in jumps { patch.merge(jump) }
-}
-
-fn drop_functions(program: Program, headers: [Site], edit patch: Patch) {
-  claim identical(patch.source, old patch.source)
-    and every header in headers { patch.changes_at(header) }
-
-  var is_dropped = List.filled(program.code.size, false)
-  for header in headers {
-    is_dropped[header] = true
-    patch.remove(header)
-  }
-
-  for at, instruction in program.code {
-    if instruction.op is :call and is_dropped[program.goal_of(at)] {
-      patch.replace(at, bytecode.zero(instruction.yields))
-    }
-  }
 }
 
 // Returns the condition whose edge leads to more of the blocks that the branch dominates. The way
@@ -368,6 +310,27 @@ fn edge_weight(source: Verified, branch: Int, condition: Bool) -> Int {
   }
 }
 
+// ## Blocks
+
+fn can_merge_block(source: Verified, jump: Int) -> Bool {
+  program = source.program
+  program.code[jump].op is :jump and source.block_at(program.goal_of(jump)).incoming == 1
+}
+
+fn merge_blocks(source: Verified, jumps: [Site]) -> Program {
+  proved require every jump in jumps { is_site(source, none, :merge_block, jump) }
+  claim if jumps.size > 0 { size.is_smaller(result, source.program) }
+
+  var patch = Patch.new(source)
+  for done, jump in jumps {
+    invariant identical(patch.source, source) and (done == 0 or patch.drops_an_instruction())
+
+    patch.merge(jump)
+  }
+
+  patch.apply()
+}
+
 // A jump's arguments would be copied to each edge into its block, so it may only have any if
 // there's just one.
 fn can_bypass(source: Verified, header: Int) -> Bool {
@@ -379,11 +342,10 @@ fn can_bypass(source: Verified, header: Int) -> Bool {
 }
 
 // Of two chosen blocks where one jumps to the other, only the first to be chosen is bypassed.
-fn bypass_blocks(program: Program, headers: [Site], edit patch: Patch) {
-  claim identical(patch.source, old patch.source)
-    and (headers.size == 0 or patch.changes_at(headers[0]))
+fn bypass_blocks(source: Verified, headers: [Site]) -> Program {
+  claim if has_one_to_drop(source.program, headers) { size.is_smaller(result, source.program) }
 
-  var bypassed = Set<Int>(), goals = Set<Int>()
+  var patch = Patch.new(source), bypassed = Set<Int>(), goals = Set<Int>()
   for done, header in headers {
     invariant if done == 0 {
       bypassed.is_empty() and goals.is_empty()
@@ -391,41 +353,87 @@ fn bypass_blocks(program: Program, headers: [Site], edit patch: Patch) {
       patch.changes_at(headers[0])
     }
 
-    goal = program.goal_of(header + 1)
+    goal = source.program.goal_of(header + 1)
     if goals.has(header) or bypassed.has(goal) { continue }
     bypassed.add(header)
     goals.add(goal)
     patch.bypass(header)
   }
+
+  patch.apply()
 }
 
-// Returns the input that this kind of cut would use for an instruction's result, if it has one of
-// the right type.
-fn forwarded(program: Program, at: Int, kind: Kind) -> Operand? {
+// ## Results
+
+// Returns what would be used for an instruction's result, if there's such a thing of the right
+// type.
+fn substitute_at(program: Program, run: History?, substitute: Substitute, at: Int) -> Operand? {
   instruction = program.code[at]
-  if not instruction.has_value() { return none }
-  index = Int(kind) - Int(Kind.forward_first) + Int(instruction.op is :call)
-  input = try program.operands_of(at).get(index)
-  if program.type_of(input) == instruction.yields { input } else { none }
-}
 
-// Returns the constant that this kind of cut would use for an operand, if that's a step forward.
-fn simpler_operand(program: Program, run: History?, index: Int, kind: Kind) -> Operand? {
-  operand = program.operands[index]
-  constant: Operand = match (kind, operand) {
-    (_, :target(_)) => return none
-    (:tied_operand, :value(_)) => :int(try (try run).last_ties.get(index))
-    (:zero_operand, _) => bytecode.zero(program.type_of(operand))
-    (:one_operand, _) => one(program.type_of(operand))
-    (:halve_operand, :int(number)) => :int(number / 2)
-    else => return none
+  // A print has no result to use anything for, and so it's just dropped.
+  if not instruction.has_value() and not (instruction.op is :print and substitute is :zero) {
+    return none
   }
 
-  is_simpler = operand is :value(_) or size.length_of(constant) < size.length_of(operand)
-  if is_simpler { constant } else { none }
+  match substitute {
+    :zero => bytecode.zero(instruction.yields)
+    :one => one(instruction.yields)
+    :last_value => (try run).last_values[at]
+    :input(index) => {
+      input = try program.operands_of(at).get(Int(index) + Int(instruction.op is :call))
+      if program.type_of(input) == instruction.yields { input } else { none }
+    }
+  }
 }
 
-fn simplify_operands(program: Program, run: History?, kind: Kind, indexes: [Site]) -> Program {
+// Returns what would be used for each instruction's result.
+fn analyze(source: Verified, run: History?, analysis: Analysis) -> List<Operand?> {
+  match analysis {
+    :known_value => constants.known_values(source)
+    :earlier_value => lineage.earlier_substitutes(source)
+    :outer_answer => splice.outer_answers(source, run else panic("this is only for wrong code"))
+  }
+}
+
+fn replace_results(source: Verified, chosen: [Site], substitute: fn(Int) -> Operand?) -> Program {
+  claim if has_one_to_drop(source.program, chosen) { size.is_smaller(result, source.program) }
+
+  var patch = Patch.new(source)
+  for at in chosen {
+    patch.replace(at, substitute(at) else panic("a site has a substitute"))
+  }
+
+  patch.apply()
+}
+
+fn one(wanted: Type) -> Operand {
+  if wanted is :bool { :bool(true) } else { :int(1) }
+}
+
+// ## Operands
+
+// Returns the constant that would be used for an operand, if that's a step forward.
+fn simpler_operand(program: Program, run: History?, constant: Constant, index: Int) -> Operand? {
+  operand = program.operands[index]
+  simpler: Operand = match (constant, operand) {
+    (_, :target(_)) => return none
+    (:zero, _) => bytecode.zero(program.type_of(operand))
+    (:one, _) => one(program.type_of(operand))
+    (:half, :int(number)) => :int(number / 2)
+    (:tie, :value(_)) => :int(try (try run).last_ties.get(index))
+    (:half | :tie, _) => return none
+  }
+
+  is_simpler = operand is :value(_) or size.length_of(simpler) < size.length_of(operand)
+  if is_simpler { simpler } else { none }
+}
+
+fn simplify_operands(
+  program: Program,
+  run: History?,
+  constant: Constant,
+  indexes: [Site],
+) -> Program {
   claim if indexes.size > 0 { size.is_smaller(result, program) }
 
   var out = program
@@ -438,7 +446,7 @@ fn simplify_operands(program: Program, run: History?, kind: Kind, indexes: [Site
 
     out.set_operand(
       index,
-      simpler_operand(program, run, index, kind) else panic("a site can be simpler"),
+      simpler_operand(program, run, constant, index) else panic("a site can be simpler"),
     )
   }
 

@@ -141,7 +141,7 @@ test "a last value is from the last call, and what never ran has none" {
 
 test "without a run, there are no cuts for wrong code" (seed: u64) {
   source = runnable.generate(seed, 4, 5)
-  expect Kind.all.all(kind => not kind.is_for_wrong_code() or sites(source, none, kind).is_empty())
+  expect Kind.all.all(kind => kind.errors is :any or sites(source, none, kind).is_empty())
 }
 
 test "a function is merged into its only call" {

@@ -4,9 +4,10 @@ import random { Rng }
 import ./assembly
 import ./binary
 import ./bytecode { Op, Operand, Program, Type }
-import ./cuts { Kind }
+import ./cuts
 import ./generator
 import ./history
+import ./kinds { Kind }
 import ./passes { Pass }
 import ./plain
 import ./verifier { Verified }

@@ -6,8 +6,8 @@ import io
 import system
 import ./assembly
 import ./binary
-import ./cuts { Kind }
 import ./generator
+import ./kinds { Kind }
 import ./machine { Outcome }
 import ./passes { Pass }
 import ./runnable
@@ -433,7 +433,7 @@ fn list_passes() -> u8 {
 }
 
 fn list_cuts() -> u8 {
-  io.with_stdout(add => for kind in Kind.all { add("{kind.name.pad_end(17)}{kind.summary}\n") })
+  io.with_stdout(add => for kind in Kind.all { add("{kind.name.pad_end(17)}{kind.summary()}\n") })
   0
 }
 

@@ -2,8 +2,9 @@
 import sha256
 import ./binary
 import ./bytecode { Program }
-import ./cuts { Kind, Site }
+import ./cuts { Site }
 import ./history { History }
+import ./kinds { Kind }
 import ./machine { Outcome }
 import ./passes { Error, Pass }
 import ./size { ProgramSize }
@@ -206,10 +207,8 @@ pub fn Search.reduce<E>(edit self, observe: fn(Trial) fails E) -> Ending fails E
   claim if succeeds and result is :minimal { @is_minimal() }
 
   {
-    // A cut of an operand removes nothing, so it waits until the program is small and tests are
-    // cheap. The one for wrong code doesn't wait, since the program may not get small without it.
-    @cut_in_batches(Kind.all.filter(kind => not waits(kind)), observe)
-    @cut_in_batches(Kind.all.filter(waits), observe)
+    @cut_in_batches(Kind.all.filter(kind => kind.start is not :late), observe)
+    @cut_in_batches(Kind.all.filter(kind => kind.start is :late), observe)
     @cut_singly(observe)
   } catch OutOfBudget(_) {
     return :out_of_budget
@@ -217,13 +216,6 @@ pub fn Search.reduce<E>(edit self, observe: fn(Trial) fails E) -> Ending fails E
 
   proof @ruling_out_is_enough()
   :minimal
-}
-
-fn waits(kind: Kind) -> Bool { kind.is_on_operands() and not kind.is_for_wrong_code() }
-
-// These seldom work at all their sites, and trying that is slow while the program is still huge.
-fn starts_with_halves(kind: Kind) -> Bool {
-  kind is :drop_outer_call | :forward_chain | :add_along_chain
 }
 
 // Cuts each kind's sites all at once, then in halves, then in quarters and so on. A kind is
@@ -247,7 +239,7 @@ fn Search.cut_in_batches<E>(edit self, kinds: [Kind], observe: fn(Trial) fails E
       invariant @follows(old self) and @has_noted_tests()
       invariant Pass.error_on.calls.size == @tests - old @tests
 
-      if parts == 1 and starts_with_halves(kind) { continue }
+      if parts == 1 and kind.start is :halves { continue }
       loop {
         invariant @follows(old self) and @has_noted_tests()
         invariant Pass.error_on.calls.size == @tests - old @tests

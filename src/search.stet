@@ -1,4 +1,11 @@
 // Tries ever smaller cuts, and keeps each that leaves the program failing in the same way.
+//
+// `reduce` cuts in batches and then singly. Both do that by a `sweep` of each kind's sites, which
+// makes an `attempt` at each batch. All five begin with the same three claims, whose terms are at
+// the end of this file, and the claims after those are what each adds. The two with `before` can't
+// be named, and the proof needs them at each level.
+part proofs/search
+
 import sha256
 import ./binary
 import ./bytecode { Program }
@@ -48,6 +55,8 @@ pub type Search {
   pub readonly recalled: Size = 0,
   // One that was accepted can't come up again, since every later candidate is smaller.
   rejected: Set<Digest> = Set(),
+  // For each of those digests, the program that had it. This takes no memory, and lets a claim say
+  // that a candidate with such a digest is either that program, or a collision with it.
   witnesses: ProofOnly<SpecMap<Digest, Program>> = proof_only(SpecMap<Digest, Program>()),
 }
   claim @pass.error_on(@best, @steps) == @error
@@ -63,10 +72,217 @@ pub type Search {
       and is_without(@error, @pass, @steps, witness)
   }
 
-// No candidate has been accepted since then.
-spec fn Search.stays_at(self, earlier: Search) -> Bool {
-  identical(@best, earlier.best) and identical(@run, earlier.run)
+type OutOfBudget {}
+
+// The pass doesn't fail on the input, and this is how a run of the input ends.
+pub data NoFailure { outcome: Outcome }
+
+// This run of the pass isn't charged to the budget.
+pub fn Search.start(take input: Verified, pass: Pass, budget: Size, steps: Size) -> Search
+    fails NoFailure {
+  claim fails == (pass.error_on(old input, steps) is none)
+  claim Pass.error_on.calls.size == 1
+  claim if succeeds {
+    identical(result.best, old input)
+      and result.pass == pass
+      and result.budget == budget
+      and result.error == pass.error_on(old input, steps)
+      and (result.steps else steps) == steps
+      and result.tests == 0
+  }
+
+  error = pass.error_on(input, steps)
+    else fail NoFailure { outcome: wrong_code.behavior_of(input, steps).outcome }
+
+  needed_steps = if error is :wrong_code(_) { steps } else { none }
+  best_size = size.of(input.program)
+  run = history_of(input, needed_steps)
+  Search { pass, budget, error, steps: needed_steps, best: input, best_size, run }
 }
+
+// Shrinks `best` as far as it can, and tells `observe` of each test before it makes the next. It
+// stops if that fails.
+pub fn Search.reduce<E>(edit self, observe: fn(Trial) fails E) -> Ending fails E {
+  claim @has_kept_rules(old self, succeeds, succeeds and result is :out_of_budget)
+  claim before Pass.error_on(_, candidate, _) { is_new(candidate.program, old self) }
+  claim before tell(trial, _) { (old self).agrees_with(trial) }
+
+  claim not size.of((old self).best.program).is_below(size.of(@best.program))
+  claim if succeeds and result is :minimal { @is_minimal() }
+
+  {
+    @cut_in_batches(Kind.all.filter(kind => kind.start is not :late), observe)
+    @cut_in_batches(Kind.all.filter(kind => kind.start is :late), observe)
+    @cut_singly(observe)
+  } catch OutOfBudget(_) {
+    return :out_of_budget
+  }
+
+  proof @ruling_out_is_enough()
+  :minimal
+}
+
+// Cuts each kind's sites all at once, then in halves, then in quarters and so on. A kind is
+// repeated for as long as it removes an eighth of the program, so a failure in one place is found
+// by bisection.
+fn Search.cut_in_batches<E>(edit self, kinds: [Kind], observe: fn(Trial) fails E)
+    fails OutOfBudget | E {
+  claim @has_kept_rules(old self, succeeds, fails OutOfBudget)
+  claim before Pass.error_on(_, candidate, _) { is_new(candidate.program, old self) }
+  claim before tell(trial, _) { (old self).agrees_with(trial) }
+
+  var parts = 1
+  while kinds.any(kind => cuts.sites(@best, @run, kind).size > parts) {
+    invariant @can_go_on(old self)
+
+    for kind in kinds {
+      invariant @can_go_on(old self)
+
+      if parts == 1 and kind.start is :halves { continue }
+      loop {
+        invariant @can_go_on(old self)
+
+        before = @best_size.instructions
+        _ = @sweep(kind, parts, observe)
+        if @best_size.instructions >= before - before / 8 { break }
+      }
+    }
+
+    parts *= 2
+  }
+}
+
+// One cut can make way for another, so this goes on until a whole round has changed nothing.
+fn Search.cut_singly<E>(edit self, observe: fn(Trial) fails E) fails OutOfBudget | E {
+  claim @has_kept_rules(old self, succeeds, fails OutOfBudget)
+  claim before Pass.error_on(_, candidate, _) { is_new(candidate.program, old self) }
+  claim before tell(trial, _) { (old self).agrees_with(trial) }
+
+  claim if succeeds {
+    every kind: Kind { @rules_out_each(kind) }
+  }
+
+  loop {
+    var has_shrunk = false
+    for done, kind in Kind.all {
+      invariant @can_go_on(old self)
+      invariant has_shrunk
+        or every earlier: Kind { Int(earlier) >= done or @rules_out_each(earlier) }
+
+      if @sweep(kind, parts: none, observe) { has_shrunk = true }
+    }
+
+    if not has_shrunk { return }
+  }
+}
+
+// Splits a kind's sites into this many batches, or with none into single sites, and tries each.
+// It goes backward, so that a cut seldom moves the sites that are still to come. Returns whether
+// any was accepted.
+fn Search.sweep<E>(edit self, kind: Kind, parts: Int?, observe: fn(Trial) fails E) -> Bool
+    fails OutOfBudget | E {
+  proved require (parts else 1) > 0
+  claim @has_kept_rules(old self, succeeds, fails OutOfBudget)
+  claim before Pass.error_on(_, candidate, _) { is_new(candidate.program, old self) }
+  claim before tell(trial, _) { (old self).agrees_with(trial) }
+
+  claim if succeeds and not result {
+    @stays_at(old self) and (parts is not none or @rules_out_each(kind))
+  }
+
+  var sites = cuts.sites(@best, @run, kind), has_shrunk = false
+  width = if parts is some(count) { sites.size.ceil_div(count) } else { 1 }
+  var end = sites.size
+  spec first_sites = sites
+  while end > 0 {
+    invariant @can_go_on(old self)
+    invariant end <= sites.size and every site in sites { cuts.is_site(@best, @run, kind, site) }
+    invariant has_shrunk or (@stays_at(old self) and sites == first_sites)
+    invariant has_shrunk
+      or parts is not none
+      or every at in end..sites.size { @rules_out(kind, [sites[at]]) }
+
+    start = max(end - width, 0)
+    prove parts is not none or sites[start..end] == [sites[start]]
+    proof cuts.some_are_sites(@best, @run, kind, sites, start, end)
+    spec earlier = self
+    if @attempt(kind, sites[start..end], observe) {
+      sites = cuts.sites(@best, @run, kind)
+      has_shrunk = true
+    } else {
+      proof @still_rules_out(earlier, kind)
+      prove parts is not none or @rules_out(kind, [sites[start]])
+      prove has_shrunk
+        or parts is not none
+        or every at in end..sites.size { @rules_out(kind, [sites[at]]) }
+    }
+
+    end = min(start, sites.size)
+  }
+
+  has_shrunk
+}
+
+// Returns whether the cut was accepted.
+fn Search.attempt<E>(edit self, kind: Kind, sites: [Site], observe: fn(Trial) fails E) -> Bool
+    fails OutOfBudget | E {
+  proved require cuts.are_sites(@best, @run, kind, sites)
+  claim @has_kept_rules(old self, succeeds, fails OutOfBudget)
+  claim before Pass.error_on(_, candidate, _) { is_new(candidate.program, old self) }
+  claim before tell(trial, _) { (old self).agrees_with(trial) }
+
+  claim if succeeds and result { @best_size.is_below(old @best_size) }
+  claim if succeeds and not result { @stays_at(old self) and @rules_out(kind, sites) }
+
+  program = cuts.apply(@best, @run, kind, sites)
+  digest = digest_of(program)
+  if @rejected.has(digest) {
+    @recalled += 1
+    return false
+  }
+
+  if @tests == @budget { fail OutOfBudget {} }
+  candidate = verifier.verify(program) catch defect {
+    panic("{kind.name} broke the program: {verifier.describe(defect.op, defect.problem)}")
+  }
+
+  @tests += 1
+  error = @pass.error_on(candidate, @steps)
+  is_accepted = error == @error
+  tell(Trial { number: @tests, kind, sites: sites.size, candidate, error, is_accepted }, observe)
+  if not is_accepted {
+    @rejected.add(digest)
+    @witnesses = proof_only(@witnesses.with_entry(digest, candidate.program))
+    return false
+  }
+
+  @best_size = size.of(candidate.program)
+  @run = history_of(candidate, @steps)
+  @best = candidate
+  true
+}
+
+// Claims can't name the calls of a parameter, so always call the observer through this.
+fn tell<E>(trial: Trial, observe: fn(Trial) fails E) fails E { observe(trial) }
+
+// ## What the claims mean
+
+// What holds after any part of a search, which began as `earlier`. If it neither returned nor ran
+// out of budget, then the observer failed, and that left its last test unnoted.
+spec fn Search.has_kept_rules(
+  self,
+  earlier: Search,
+  has_returned: Bool,
+  has_run_out: Bool,
+) -> Bool {
+  @follows(earlier)
+    and Pass.error_on.calls.size == @tests - earlier.tests
+    and (if has_returned or has_run_out { @has_noted_tests() })
+    and if has_run_out { @tests == @budget }
+}
+
+// The same, between two of its parts.
+spec fn Search.can_go_on(self, earlier: Search) -> Bool { @has_kept_rules(earlier, true, false) }
 
 // The search has the same job as before, its program is the same or smaller, and it has forgotten
 // nothing.
@@ -127,248 +343,3 @@ spec fn Search.has_collision(self, program: Program) -> Bool {
     and digest_of(witness) == digest_of(program)
     and binary.file_bytes(witness) != binary.file_bytes(program)
 }
-
-// The cut gives a program whose digest was rejected.
-spec fn Search.rules_out(self, kind: Kind, sites: [Site]) -> Bool {
-  opaque
-
-  cuts.are_sites(@best, @run, kind, sites)
-    and cuts.apply(@best, @run, kind, sites) returns _
-    and @rejected.has(digest_of(cuts.apply(@best, @run, kind, sites)))
-}
-
-spec fn Search.rules_out_each(self, kind: Kind) -> Bool {
-  every site: Site {
-    if cuts.is_site(@best, @run, kind, site) { @rules_out(kind, [site]) }
-  }
-}
-
-proof fn Search.still_rules_out(self, earlier: Search, kind: Kind) {
-  require @stays_at(earlier) and @follows(earlier)
-  claim every site: Site {
-    if earlier.rules_out(kind, [site]) { @rules_out(kind, [site]) }
-  }
-}
-
-proof fn Search.ruling_out_is_enough(self) {
-  require every kind: Kind { @rules_out_each(kind) }
-  claim @is_minimal()
-
-  prove every kind: Kind {
-    every site: Site {
-      if cuts.is_site(@best, @run, kind, site) {
-        cuts.apply(@best, @run, kind, [site]) returns _
-          and @is_dead_end(cuts.apply(@best, @run, kind, [site]))
-      }
-    }
-  } by {
-    if cuts.is_site(@best, @run, kind, site) { prove @rules_out(kind, [site]) }
-  }
-}
-
-type OutOfBudget {}
-
-// The pass doesn't fail on the input, and this is how a run of the input ends.
-pub data NoFailure { outcome: Outcome }
-
-// This run of the pass isn't charged to the budget.
-pub fn Search.start(take input: Verified, pass: Pass, budget: Size, steps: Size) -> Search
-    fails NoFailure {
-  claim fails == (pass.error_on(old input, steps) is none)
-  claim Pass.error_on.calls.size == 1
-  claim if succeeds {
-    identical(result.best, old input)
-      and result.pass == pass
-      and result.budget == budget
-      and result.error == pass.error_on(old input, steps)
-      and (result.steps else steps) == steps
-      and result.tests == 0
-  }
-
-  error = pass.error_on(input, steps)
-    else fail NoFailure { outcome: wrong_code.behavior_of(input, steps).outcome }
-
-  needed_steps = if error is :wrong_code(_) { steps } else { none }
-  best_size = size.of(input.program)
-  run = history_of(input, needed_steps)
-  Search { pass, budget, error, steps: needed_steps, best: input, best_size, run }
-}
-
-// Shrinks `best` as far as it can, and tells `observe` of each test before it makes the next. It
-// stops if that fails.
-pub fn Search.reduce<E>(edit self, observe: fn(Trial) fails E) -> Ending fails E {
-  claim @follows(old self)
-  claim if succeeds { @has_noted_tests() }
-  claim before Pass.error_on(_, candidate, _) { is_new(candidate.program, old self) }
-  claim before tell(trial, _) { (old self).agrees_with(trial) }
-  claim not size.of((old self).best.program).is_below(size.of(@best.program))
-  claim Pass.error_on.calls.size == @tests - old @tests
-  claim if succeeds and result is :out_of_budget { @tests == @budget }
-  claim if succeeds and result is :minimal { @is_minimal() }
-
-  {
-    @cut_in_batches(Kind.all.filter(kind => kind.start is not :late), observe)
-    @cut_in_batches(Kind.all.filter(kind => kind.start is :late), observe)
-    @cut_singly(observe)
-  } catch OutOfBudget(_) {
-    return :out_of_budget
-  }
-
-  proof @ruling_out_is_enough()
-  :minimal
-}
-
-// Cuts each kind's sites all at once, then in halves, then in quarters and so on. A kind is
-// repeated for as long as it removes an eighth of the program, so a failure in one place is found
-// by bisection.
-fn Search.cut_in_batches<E>(edit self, kinds: [Kind], observe: fn(Trial) fails E)
-    fails OutOfBudget | E {
-  claim @follows(old self)
-  claim if succeeds or fails OutOfBudget { @has_noted_tests() }
-  claim before Pass.error_on(_, candidate, _) { is_new(candidate.program, old self) }
-  claim before tell(trial, _) { (old self).agrees_with(trial) }
-  claim Pass.error_on.calls.size == @tests - old @tests
-  claim if fails OutOfBudget { @tests == @budget }
-
-  var parts = 1
-  while kinds.any(kind => cuts.sites(@best, @run, kind).size > parts) {
-    invariant @follows(old self) and @has_noted_tests()
-    invariant Pass.error_on.calls.size == @tests - old @tests
-
-    for kind in kinds {
-      invariant @follows(old self) and @has_noted_tests()
-      invariant Pass.error_on.calls.size == @tests - old @tests
-
-      if parts == 1 and kind.start is :halves { continue }
-      loop {
-        invariant @follows(old self) and @has_noted_tests()
-        invariant Pass.error_on.calls.size == @tests - old @tests
-
-        before = @best_size.instructions
-        _ = @sweep(kind, parts, observe)
-        if @best_size.instructions >= before - before / 8 { break }
-      }
-    }
-
-    parts *= 2
-  }
-}
-
-// One cut can make way for another, so this goes on until a whole round has changed nothing.
-fn Search.cut_singly<E>(edit self, observe: fn(Trial) fails E) fails OutOfBudget | E {
-  claim @follows(old self)
-  claim if succeeds or fails OutOfBudget { @has_noted_tests() }
-  claim before Pass.error_on(_, candidate, _) { is_new(candidate.program, old self) }
-  claim before tell(trial, _) { (old self).agrees_with(trial) }
-  claim Pass.error_on.calls.size == @tests - old @tests
-  claim if fails OutOfBudget { @tests == @budget }
-  claim if succeeds {
-    every kind: Kind { @rules_out_each(kind) }
-  }
-
-  loop {
-    var has_shrunk = false
-    for done, kind in Kind.all {
-      invariant @follows(old self) and @has_noted_tests()
-      invariant has_shrunk
-        or every earlier: Kind { Int(earlier) >= done or @rules_out_each(earlier) }
-
-      if @sweep(kind, parts: none, observe) { has_shrunk = true }
-    }
-
-    if not has_shrunk { return }
-  }
-}
-
-// Splits a kind's sites into this many batches, or with none into single sites, and tries each.
-// It goes backward, so that a cut seldom moves the sites that are still to come. Returns whether
-// any was accepted.
-fn Search.sweep<E>(edit self, kind: Kind, parts: Int?, observe: fn(Trial) fails E) -> Bool
-    fails OutOfBudget | E {
-  proved require (parts else 1) > 0
-  claim @follows(old self)
-  claim if succeeds or fails OutOfBudget { @has_noted_tests() }
-  claim before Pass.error_on(_, candidate, _) { is_new(candidate.program, old self) }
-  claim before tell(trial, _) { (old self).agrees_with(trial) }
-  claim Pass.error_on.calls.size == @tests - old @tests
-  claim if fails OutOfBudget { @tests == @budget }
-  claim if succeeds and not result {
-    @stays_at(old self) and (parts is not none or @rules_out_each(kind))
-  }
-
-  var sites = cuts.sites(@best, @run, kind), has_shrunk = false
-  width = if parts is some(count) { sites.size.ceil_div(count) } else { 1 }
-  var end = sites.size
-  spec first_sites = sites
-  while end > 0 {
-    invariant @follows(old self) and @has_noted_tests()
-    invariant end <= sites.size and every site in sites { cuts.is_site(@best, @run, kind, site) }
-    invariant has_shrunk or (@stays_at(old self) and sites == first_sites)
-    invariant has_shrunk
-      or parts is not none
-      or every at in end..sites.size { @rules_out(kind, [sites[at]]) }
-
-    start = max(end - width, 0)
-    prove parts is not none or sites[start..end] == [sites[start]]
-    proof cuts.some_are_sites(@best, @run, kind, sites, start, end)
-    spec earlier = self
-    if @attempt(kind, sites[start..end], observe) {
-      sites = cuts.sites(@best, @run, kind)
-      has_shrunk = true
-    } else {
-      proof @still_rules_out(earlier, kind)
-      prove parts is not none or @rules_out(kind, [sites[start]])
-      prove has_shrunk
-        or parts is not none
-        or every at in end..sites.size { @rules_out(kind, [sites[at]]) }
-    }
-
-    end = min(start, sites.size)
-  }
-
-  has_shrunk
-}
-
-// Returns whether the cut was accepted.
-fn Search.attempt<E>(edit self, kind: Kind, sites: [Site], observe: fn(Trial) fails E) -> Bool
-    fails OutOfBudget | E {
-  proved require cuts.are_sites(@best, @run, kind, sites)
-  claim @follows(old self)
-  claim if succeeds or fails OutOfBudget { @has_noted_tests() }
-  claim before Pass.error_on(_, candidate, _) { is_new(candidate.program, old self) }
-  claim before tell(trial, _) { (old self).agrees_with(trial) }
-  claim Pass.error_on.calls.size == @tests - old @tests
-  claim if fails OutOfBudget { @tests == @budget }
-  claim if succeeds and result { @best_size.is_below(old @best_size) }
-  claim if succeeds and not result { @stays_at(old self) and @rules_out(kind, sites) }
-
-  program = cuts.apply(@best, @run, kind, sites)
-  digest = digest_of(program)
-  if @rejected.has(digest) {
-    @recalled += 1
-    return false
-  }
-
-  if @tests == @budget { fail OutOfBudget {} }
-  candidate = verifier.verify(program) catch defect {
-    panic("{kind.name} broke the program: {verifier.describe(defect.op, defect.problem)}")
-  }
-
-  @tests += 1
-  error = @pass.error_on(candidate, @steps)
-  is_accepted = error == @error
-  tell(Trial { number: @tests, kind, sites: sites.size, candidate, error, is_accepted }, observe)
-  if not is_accepted {
-    @rejected.add(digest)
-    @witnesses = proof_only(@witnesses.with_entry(digest, candidate.program))
-    return false
-  }
-
-  @best_size = size.of(candidate.program)
-  @run = history_of(candidate, @steps)
-  @best = candidate
-  true
-}
-
-// Claims can't name the calls of a parameter, so always call the observer through this.
-fn tell<E>(trial: Trial, observe: fn(Trial) fails E) fails E { observe(trial) }

@@ -1,11 +1,11 @@
-// The command line. Only this module reads or writes anything.
+// The command line. Only this module and those in command/ read or write anything.
 import cli
-import file_changes
-import file_details
 import io
 import system
-import ./assembly
-import ./binary
+import ./command/guard { refuse_overwriting }
+import ./command/keep
+import ./command/report { NowhereToReport, Trouble }
+import ./command/storage { load, save, try_output }
 import ./generator
 import ./kinds { Kind }
 import ./machine { Outcome }
@@ -13,7 +13,6 @@ import ./passes { Pass }
 import ./runnable
 import ./search { Search, Trial }
 import ./size
-import ./verifier { Verified }
 import ./wrong_code
 
 // Shrinks a bytecode program that makes an optimization pass fail.
@@ -73,12 +72,6 @@ Run is cli.Cli { pass as "-p --pass" }
 Convert is cli.Cli { out as "-o --out FILE" }
 Generate is cli.Cli { out as "-o --out FILE" }
 
-// Why a command couldn't do its work, in words for the user.
-data Trouble { message: Text }
-
-// Standard error is the input file, so even a message would change it.
-data NowhereToReport {}
-
 // The exit codes. The first is for a pass that fails in `run`, or that doesn't in `reduce`, and for
 // a program that doesn't return in `exec`.
 const verdict_code: u8 = 1
@@ -88,9 +81,9 @@ const out_of_budget_code: u8 = 3
 // No command reads a file that it would go on to print to.
 claim before load(file) { refuse_overwriting(file: file) returned _ }
 
-// Only `save` and `keep` write a file, and only one that was compared with the input. `try_output`
-// and `prepare_folder` start to, but never finish.
-claim never uses files except [files.read, save, keep, try_output, prepare_folder]
+// Only `save` and `keep.save` write a file, and only one that was compared with the input.
+// `try_output` and `prepare_folder` start to, but never finish.
+claim never uses files except [files.read, save, keep.save, try_output, keep.prepare_folder]
 
 claim before save(_, out, _) {
   every load(file) returned _ { refuse_overwriting(file, out) returned _ }
@@ -101,164 +94,6 @@ claim never uses Console except [cli.read, cli.report, io.save_or_print, io.with
 
 // Claims count the pass's runs by `error_on`, so there mustn't be another way to run it.
 claim never uses Pass.run except [Pass.error_on]
-
-fn load(file: cli.FileOrDash) -> Verified {
-  contents = io.reader_or_stdin(file.path()).read_all(binary.max_bytes)
-  name = file.text()
-  if binary.is_binary(contents) { load_binary(name, contents) } else { load_text(name, contents) }
-}
-
-fn load_binary(name: Str, contents: [u8]) -> Verified {
-  program = binary.decode(contents) catch e {
-    fail Trouble { message: "{name}: byte {e.offset}: {e.damage.message}" }
-  }
-
-  verifier.verify(program) catch e {
-    fail Trouble { message: "{name}: instruction {e.at}: {verifier.describe(e.op, e.problem)}" }
-  }
-}
-
-fn load_text(name: Str, contents: [u8]) -> Verified {
-  listing = assembly.parse(contents) catch e {
-    fail Trouble { message: "{name}: line {e.line}: {e.message}" }
-  }
-
-  verifier.verify(take listing.program) catch e {
-    line = listing.lines[e.at]
-    fail Trouble { message: "{name}: line {line}: {verifier.describe(e.op, e.problem)}" }
-  }
-}
-
-fn contents_of(verified: Verified, is_binary: Bool) -> List<u8> {
-  program = verified.program
-  if is_binary { binary.encode(program) } else { assembly.print(program).into_bytes() }
-}
-
-fn save(verified: Verified, out: cli.File?, is_binary: Bool) {
-  claim never uses files except [io.save_or_print]
-  claim before io.save_or_print(path, _) { identical(path, out?.path()) }
-  claim if succeeds { io.save_or_print returned _ }
-
-  bytes = contents_of(verified, is_binary)
-  io.save_or_print(out?.path(), add => add(bytes))
-}
-
-data Abandoned {}
-
-// Fails if the output can't be written, by starting a save and abandoning it. A pipe or a device is
-// left alone, since its reader would take that for the end.
-fn try_output(out: cli.File?) {
-  claim io.save_or_print never returned _
-  claim never uses files except [files.read, io.save_or_print]
-
-  path = out?.path() else return
-  if io.stat(path) is some(stat) and stat.kind is not :file | :folder { return }
-  io.save_or_print(path, _ => fail Abandoned {}) catch Abandoned(_) {}
-}
-
-fn input_of(file: cli.FileOrDash) -> Path { file.path() else "/dev/stdin" }
-
-fn output_of(out: cli.File?) -> Path { out?.path() else "/dev/stdout" }
-
-fn standard_error() -> Path { "/dev/stderr" }
-
-// The shell may have redirected any stream to the file that the other side uses.
-fn refuse_overwriting(file: cli.FileOrDash, out: cli.File?) {
-  // If the input is a file, the system has said that nothing is written or printed to it.
-  claim if succeeds {
-    any io.stat(read) returned stat {
-      identical(read, input_of(file))
-        and (stat?.kind != :file
-          or (io.is_same_file(input_of(file), output_of(out)) returned false
-            and io.is_same_file(input_of(file), standard_error()) returned false))
-    }
-  }
-
-  input = input_of(file)
-  output = output_of(out)
-
-  // A terminal or a socket can be all the streams, and loses nothing by it.
-  is_file = io.stat(input)?.kind == :file
-  if is_file and io.is_same_file(input, standard_error()) { fail NowhereToReport {} }
-  are_both_named = file.path() is not none and out is not none
-  if (is_file or are_both_named) and io.is_same_file(input, output) {
-    fail Trouble { message: "the output would overwrite the input" }
-  }
-}
-
-// Makes the folder, and fails if it can't be written to, by starting a save and abandoning it.
-fn prepare_folder(folder: cli.File) {
-  claim file_changes.save_by_writer never returned _
-  claim never uses files except [
-    files.read,
-    file_details.make_folder,
-    io.make_folders,
-    file_changes.save_by_writer,
-    file_changes.Writer.add,
-    file_changes.Writer.flush,
-  ]
-
-  make_folders(folder)
-  file_changes.save_by_writer(unused_path(folder.path()), out => {
-    out.add([0])  // A full disk may still have room for an empty file.
-    out.flush()
-    fail Abandoned {}
-  }) catch e {
-    if e is io.Error(error) { fail io.error(folder.path(), error.reason) }
-  }
-}
-
-// A path such as new/../kept leads nowhere if there's no new, so the limits allow nothing near it.
-// `io.make_folders` would look above it and be denied, so this first tries the path itself.
-fn make_folders(named: cli.File) {
-  (folder, text) = (named.path(), named.text())
-  names = text.split('/').filter(name => name != "" and name != ".")
-  if names.last_items(2).has("..") and not io.exists(folder) {
-    file_details.make_folder(folder, 0o777) catch e {
-      // Any other failure is left for the next call to judge.
-      if e.reason is :missing {
-        fail Trouble { message: "\"{text}\": a folder before \"..\" doesn't exist" }
-      }
-    }
-  }
-
-  io.make_folders(folder)
-}
-
-// A save can fail because of what already has its name, which says nothing about the folder.
-fn unused_path(folder: Path) -> Path {
-  var number = 1
-  loop {
-    path: Path = "{folder}/whittle-trial-{number}"
-    if file_details.metadata(path, follow: false) is none { return path }
-    number += 1
-  }
-}
-
-fn kept_name(candidate: Verified, is_binary: Bool) -> Text {
-  "{candidate.program.code.size}.{if is_binary { "wb" } else { "w" }}"
-}
-
-fn kept_path(candidate: Verified, folder: Path, is_binary: Bool) -> Path {
-  "{folder}/{kept_name(candidate, is_binary)}"
-}
-
-type Keeping = saved | skipped(name: Text)
-
-// The input may itself be a kept file, and then it mustn't be replaced.
-fn keep(candidate: Verified, folder: Path, is_binary: Bool, input: cli.FileOrDash) -> Keeping {
-  claim never uses files except [files.read, io.save]
-  claim before io.save(saved, _, _) { io.is_same_file(input_of(input), saved) returned false }
-  claim if succeeds and result is :saved { io.save returned _ }
-  claim if succeeds and result is :skipped(_) {
-    io.is_same_file(input_of(input), kept_path(candidate, folder, is_binary)) returned true
-  }
-
-  path = kept_path(candidate, folder, is_binary)
-  if io.is_same_file(input_of(input), path) { return :skipped(kept_name(candidate, is_binary)) }
-  io.save(path, contents_of(candidate, is_binary))
-  :saved
-}
 
 fn reduce(file: cli.FileOrDash, options: Reduce) -> u8 {
   // What's written fails just as what was read does, and is no larger.
@@ -317,7 +152,7 @@ fn reduce(file: cli.FileOrDash, options: Reduce) -> u8 {
 
   // No work is done for an output that hasn't been tried.
   claim before Pass.error_on(_, _, _) { try_output(options.out) returned _ }
-  claim before Pass.error_on(_, _, _) { options.keep is none or prepare_folder returned _ }
+  claim before Pass.error_on(_, _, _) { options.keep is none or keep.prepare_folder returned _ }
 
   // It only gives up if the pass doesn't fail.
   claim if succeeds and result != 0 and result != out_of_budget_code {
@@ -327,7 +162,7 @@ fn reduce(file: cli.FileOrDash, options: Reduce) -> u8 {
 
   refuse_overwriting(file, options.out)
   if options.keep is some(folder) {
-    prepare_folder(folder)
+    keep.prepare_folder(folder)
 
     // A path such as new/../input leads nowhere until its folder is made.
     refuse_overwriting(file, options.out)
@@ -346,7 +181,7 @@ fn reduce(file: cli.FileOrDash, options: Reduce) -> u8 {
   var has_skipped = false
   ending = search.reduce(trial => {
     // Just the accepted candidates are kept, and the search can't go on without that.
-    claim before keep(candidate, folder, is_binary, source) {
+    claim before keep.save(candidate, folder, is_binary, source) {
       trial.is_accepted
         and identical(candidate, trial.candidate)
         and identical(options.keep?.path(), folder)
@@ -354,11 +189,11 @@ fn reduce(file: cli.FileOrDash, options: Reduce) -> u8 {
         and identical(source, file)
     }
 
-    claim if succeeds and trial.is_accepted and options.keep is not none { keep returned _ }
+    claim if succeeds and trial.is_accepted and options.keep is not none { keep.save returned _ }
 
     if options.verbose { report_trial(trial) }
     if trial.is_accepted and options.keep is some(folder) {
-      keeping = keep(trial.candidate, folder.path(), options.binary, file)
+      keeping = keep.save(trial.candidate, folder.path(), options.binary, file)
       if keeping is :skipped(name) and not has_skipped {
         io.print_error("whittle: skipped keeping {name}, since that would overwrite the input")
         has_skipped = true

@@ -4,6 +4,8 @@ import ./bytecode { Operand, Position, Program }
 import ./constants
 import ./verifier { Verified }
 
+pub const default_steps = 10_000_000
+
 pub type Outcome = returns(Operand) | divides_by_zero | runs_out_of_steps | has_no_function
 
 pub fn Outcome.message(self) -> Text {

@@ -1,5 +1,5 @@
 // Builds long chains, which a search has to get rid of in few tests. The chains themselves are in
-// value_chains.tests and call_chains.tests.
+// value_chains.tests and call_chains.tests, and test/chains.sh tries some of them at full size.
 import random
 import ./passes { Pass }
 import ./search

@@ -49,7 +49,7 @@ pub type Errors = any | wrong_code
 pub type Start =
   // At all its sites at once.
   | whole
-  // At half of them. It seldom works at all, and trying that is slow while the program is huge.
+  // In halves. It seldom works at every site, and trying that is slow while the program is huge.
   | halves
   // After the others' batches, when tests are cheap, since it removes no instruction. That's true
   // of `tied_operand` too, but the program may not get small without it.

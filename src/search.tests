@@ -1,4 +1,4 @@
-// The search's own rules. How well it shrinks long chains is tested beside chains.tests.
+// The search's own rules. For how well it shrinks long chains, see chains.tests.
 import random
 import ./generator
 import ./plain_machine

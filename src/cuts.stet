@@ -209,9 +209,6 @@ fn drop_functions(source: Verified, headers: [Site]) -> Program {
   }
 
   for at, instruction in program.code {
-    invariant identical(patch.source, source)
-      and (headers.size == 0 or patch.changes_at(headers[0]))
-
     if instruction.op is :call and is_dropped[program.goal_of(at)] {
       patch.replace(at, bytecode.zero(instruction.yields))
     }

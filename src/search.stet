@@ -136,8 +136,6 @@ fn Search.cut_in_batches<E>(edit self, kinds: [Kind], observe: fn(Trial) fails E
     invariant @can_go_on(old self)
 
     for kind in kinds {
-      invariant @can_go_on(old self)
-
       if parts == 1 and kind.start is :halves { continue }
       loop {
         invariant @can_go_on(old self)
